@@ -1,0 +1,17 @@
+# Notes
+
+## Open questions about the spec
+- **What if the old itinerary breaks a rule?** The spec has both itineraries printed, and also says that none parks at a full lot, which the old planner does. The old one is printed for comparison, marked NOT VALID with its first fault. It's never offered as the plan.
+- **Is this the truckers' real planner?** Its code wasn't supplied, so python/last_lot.py was written from the spec's description. To use the real one, change the glue in src/old_planner.py.
+- **Is "arrival" at the gate, or when unloading starts?** It's at the last dock's gate. An earlier arrival never makes the unloading later. A dock's `max_wait` keeps a plan from spending the night at its gate.
+- **Which limits are there?** Driving in a shift, the shift's length, driving between breaks, a break's length and a rest's length. There's no weekly limit, and a rest can't be split.
+- **Does time at a dock count as a break?** Some laws allow that and some don't, so here it doesn't. Only time parked at the start or at a lot counts.
+- **Do hours differ by weekday or time zone?** Not here. Every day has the same hours, and every time is on one clock that never changes.
+
+## Rules that must always hold
+1. A plan never has me drive past the limits that I gave, or cut a break or a rest short.
+2. A plan never has me pull into a lot while it's listed as full.
+3. Every minute of the trip is counted once, as driving, working, waiting or resting.
+4. I never arrive later than I would by a valid old itinerary.
+5. A plan drives the whole route in order, and starts each dock's work while that dock is open.
+6. If there's a way to make the trip within these rules, I get the one that arrives first.
