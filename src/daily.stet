@@ -1,0 +1,120 @@
+// Times of day, lengths of time, and hours that repeat every day. All of them are whole minutes.
+
+pub const day = 24 * 60
+
+// A point in a trip, counted from the midnight before it begins.
+pub type Time = Int where it >= 0
+
+pub type MinuteOfDay = Int where 0 <= it < day
+
+// A length of time that the user gave. The longest is 9999:59.
+pub type Minutes = Int where 0 <= it < 10_000 * 60
+
+// Reads "H:MM", as in "0:30" or "11:00".
+fn read_minutes(text: Str) -> Minutes? {
+  (hour_digits, some(minute_digits)) = text.cut(':') else return none
+  if hour_digits.size > 4 or minute_digits.size != 2 { return none }
+  hours = try hour_digits.parse_digits(10)
+  minutes = try minute_digits.parse_digits(10)
+  if minutes >= 60 { return none }
+  Minutes.of(hours * 60 + minutes)
+}
+
+pub fn length_text(minutes: Int) -> Text {
+  require minutes >= 0
+
+  "{minutes / 60}:{(minutes % 60).zero_pad(2)}"
+}
+
+fn clock_text(minute: Int) -> Text { "{(minute / 60).zero_pad(2)}:{(minute % 60).zero_pad(2)}" }
+
+pub fn time_text(time: Time) -> Text { "day {time / day + 1} {clock_text(time % day)}" }
+
+// A length of time as it's written in a file.
+pub data Length { minutes: Minutes }
+
+pub Length is Shown {
+  fn text(self) -> Text { length_text(@minutes) }
+}
+
+pub Length is FromText {
+  misfit = "must be hours and minutes, from 0:00 to 9999:59"
+  fn read(text: Str) -> Length? { Length { minutes: try read_minutes(text) } }
+}
+
+// A time of day as it's written in a file.
+pub data TimeOfDay { minute: MinuteOfDay }
+
+pub TimeOfDay is Shown {
+  fn text(self) -> Text { clock_text(@minute) }
+}
+
+pub TimeOfDay is FromText {
+  misfit = "must be a time of day, from 00:00 to 23:59"
+
+  fn read(text: Str) -> TimeOfDay? {
+    TimeOfDay { minute: try MinuteOfDay.of(try read_minutes(text)) }
+  }
+}
+
+type PeriodLength = Int where 1 <= it <= day
+
+// A part of every day, which may run past midnight. It includes its start, and not its end.
+pub data Period { start: MinuteOfDay, length: PeriodLength } where length < day or start == 0
+
+pub Period is Shown {
+  fn text(self) -> Text {
+    end = @start + @length
+    "{clock_text(@start)}-{clock_text(if end > day { end - day } else { end })}"
+  }
+}
+
+pub Period is FromText {
+  misfit = "must be two different times of day, such as 18:00-05:00 or 00:00-24:00"
+
+  fn read(text: Str) -> Period? {
+    (from, some(until)) = text.cut('-') else return none
+    start = try MinuteOfDay.of(try read_minutes(from))
+    end = try read_minutes(until)
+    if end > day { return none }
+    Period { start, length: try PeriodLength.of(end - start + if end < start { day } else { 0 }) }
+  }
+}
+
+// The time is in a period that began today, or in one that began yesterday.
+pub spec fn is_within(hours: [Period], time: Int) -> Bool {
+  any period in hours {
+    period.start <= time % day < period.start + period.length
+      or time % day + day < period.start + period.length
+  }
+}
+
+pub fn Period.covers(self, time: Time) -> Bool { (time - @start).floor_mod(day) < @length }
+
+pub fn covers(hours: [Period], time: Time) -> Bool {
+  claim result == is_within(hours, time)
+
+  hours.any(period => period.covers(time))
+}
+
+// How long it is until one of these periods is in force, which is 0 if one is now.
+pub fn until_start(hours: [Period], time: Time) -> MinuteOfDay? {
+  claim (result is none) == hours.is_empty()
+  claim if result is some(wait) { is_within(hours, time + wait) }
+  claim if result is some(wait) {
+    every sooner in time..time + wait { not is_within(hours, sooner) }
+  }
+
+  if covers(hours, time) { return 0 }
+  next = try hours.min_by(period => (period.start - time).floor_mod(day))
+  (next.start - time).floor_mod(day)
+}
+
+// How long it is until none of these periods is in force. It's none if they fill the whole day.
+pub fn until_end(hours: [Period], time: Time) -> MinuteOfDay? {
+  for wait in 0..day {
+    if not covers(hours, time + wait) { return wait }
+  }
+
+  none
+}
