@@ -1,0 +1,42 @@
+// Short ways to write a trip in a test.
+import ./daily { Length, Minutes, Period, TimeOfDay }
+import ./duty { Duty, Limits }
+import ./trip { Dock, Place, Trip }
+
+pub const usual_limits = Limits {
+  driving: 11 * 60,
+  shift: 14 * 60,
+  driving_between_breaks: 8 * 60,
+  break_length: 30,
+  rest_length: 10 * 60,
+}
+
+pub fn minutes(text: Str) -> Minutes { (Length.read(text) else panic("not a length")).minutes }
+
+fn hours(text: Str) -> List<Period> {
+  text.words().map(word => Period.read(word) else panic("not a period"))
+}
+
+pub fn lot(drive: Str, full: Str = "") -> Place {
+  Place { name: "Lot", drive: minutes(drive), site: :lot(hours(full)) }
+}
+
+pub fn dock(
+  drive: Str,
+  open: Str = "00:00-24:00",
+  work: Str = "1:00",
+  max_wait: Minutes? = none,
+) -> Place {
+  site = Dock { open: hours(open), work: minutes(work), max_wait }
+  Place { name: "Dock", drive: minutes(drive), site: :dock(site) }
+}
+
+// The start is added, so the first of `places` is at position 1 on the route.
+pub fn trip_at(departs: Str, places: [Place], duty: Duty = Duty {}) -> Trip {
+  Trip {
+    departs: (TimeOfDay.read(departs) else panic("not a time of day")).minute,
+    limits: usual_limits,
+    duty,
+    route: [lot("0:00")] + places,
+  }
+}
