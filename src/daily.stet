@@ -10,6 +10,9 @@ pub type MinuteOfDay = Int where 0 <= it < day
 // A length of time that the user gave. The longest is 9999:59.
 pub type Minutes = Int where 0 <= it < 10_000 * 60
 
+// How long a truck stays parked, which may be up to a day more than the longest rest.
+pub type Stay = Int where 0 <= it < 10_000 * 60 + day
+
 // Reads "H:MM", as in "0:30" or "11:00".
 fn read_minutes(text: Str) -> Minutes? {
   (hour_digits, some(minute_digits)) = text.cut(':') else return none

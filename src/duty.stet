@@ -1,5 +1,5 @@
 // The duty clock, which tracks how much of each limit a driver has used.
-import ./daily { Minutes }
+import ./daily { Minutes, Stay }
 
 pub data Limits {
   driving: Minutes,  // the most driving in a shift
@@ -26,7 +26,7 @@ pub fn Duty.after_dock(self, waiting: Minutes, working: Minutes) -> Duty {
   Duty { ..self, shift: @shift + waiting + working }
 }
 
-pub fn Duty.after_parking(self, minutes: Minutes, limits: Limits) -> Duty {
+pub fn Duty.after_parking(self, minutes: Stay, limits: Limits) -> Duty {
   if minutes >= limits.rest_length or @shift == 0 { return Duty {} }
   Duty {
     shift: @shift + minutes,

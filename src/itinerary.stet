@@ -1,7 +1,7 @@
 // An itinerary is a visit to each place on the route. The only choice in it is how long to park at
 // each lot, so that's all that a planner gives. The times and the duty clock are worked out here.
 import ./clock_proof { clock_allows, keeps_clock, ticks }
-import ./daily { Minutes, Time }
+import ./daily { Minutes, Stay, Time }
 import ./duty { Duty, Limit, Limits }
 import ./safety
 import ./trip { Place, Trip }
@@ -16,10 +16,10 @@ pub data Visit {
   driving: Minutes,
   waiting: Minutes,
   working: Minutes,
-  resting: Minutes,
+  resting: Stay,
 }
 
-pub fn Visit.new(place: Place, from: Progress, resting: Minutes) -> Visit {
+pub fn Visit.new(place: Place, from: Progress, resting: Stay) -> Visit {
   claim result.from == from and result.resting == resting and safety.serves(place, result)
 
   (waiting, working) = match place.site {
@@ -66,7 +66,7 @@ pub fn Visit.fault(self, place: Place, limits: Limits) -> Fault? {
 pub data Itinerary { visits: List<Visit> } where visits.size > 0
 
 // Follows the route, and parks at each place for as long as `rests` says.
-pub fn Itinerary.follow(trip: Trip, rests: [Minutes]) -> Itinerary {
+pub fn Itinerary.follow(trip: Trip, rests: [Stay]) -> Itinerary {
   require rests.size == trip.route.size
   claim keeps_clock(trip, result.visits)
   claim every at in 0..rests.size { result.visits[at].resting == rests[at] }

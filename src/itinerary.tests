@@ -1,6 +1,6 @@
 import ./samples { dock, lot, minutes, trip_at }
 
-fn fault(trip: Trip, rests: [Minutes]) -> (Size, Fault)? {
+fn fault(trip: Trip, rests: [Stay]) -> (Size, Fault)? {
   Itinerary.follow(trip, rests).first_fault(trip)
 }
 

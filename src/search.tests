@@ -1,0 +1,53 @@
+import ./duty { Duty }
+import ./samples { dock, lot, minutes, trip_at }
+
+test "a short trip has no stops" {
+  expect best_rests(trip_at("06:00", [lot("4:00"), dock("4:00")])) == [0, 0, 0]
+}
+
+test "it stops early when the last lot within reach will be full" {
+  route = [lot("5:00"), lot("4:00", "19:00-05:00"), lot("1:30", "18:00-05:00"), dock("3:00")]
+  expect best_rests(trip_at("09:00", route)) == [0, 600, 0, 30, 0]
+}
+
+test "it rests longer, until the next lot has room" {
+  route = [lot("8:00"), lot("7:00", "20:00-09:07"), dock("3:00")]
+  expect best_rests(trip_at("06:00", route)) == [0, minutes("12:07"), 30, 0]
+}
+
+test "it leaves later, so that a wait at a dock doesn't use up the shift" {
+  route = [dock("1:00", "12:00-14:00"), dock("2:00")]
+  expect best_rests(trip_at("00:00", route)) is [60..=660, 0, 0]
+}
+
+test "it sleeps on at a lot when the dock won't let it wait" {
+  route = [lot("8:00"), dock("4:00", "09:00-12:00", max_wait: 15)]
+  rests = best_rests(trip_at("06:00", route))
+  expect rests.sum() == minutes("14:45")
+}
+
+test "it stops for less than a break when only that fits the shift" {
+  duty = Duty { shift: minutes("12:50") }
+  route = [dock("1:00", "07:10-08:00", max_wait: 0)]
+  expect best_rests(trip_at("06:00", route, duty)) == [10, 0]
+}
+
+test "a driver who is out of hours rests first" {
+  duty = Duty { shift: 900, driving: 700 }
+  expect best_rests(trip_at("06:00", [dock("0:01")], duty)) == [600, 0]
+}
+
+test "the longest rest that can be asked for can still be stretched" {
+  trip = trip_at("06:00", [dock("0:01", "05:00-05:01", max_wait: 0)], Duty { shift: 900 })
+  longest = Trip { ..trip, limits: Limits { ..trip.limits, rest_length: minutes("9999:59") } }
+  expect best_rests(longest) == [416 * day + minutes("22:59"), 0]
+}
+
+test "it names the first place that can't be reached" {
+  expect best_rests(trip_at("06:00", [lot("1:00"), lot("8:01"), dock("1:00")])) fails Unreachable {
+    place: 2,
+  }
+
+  always_full = [lot("5:00", "00:00-24:00"), dock("5:00")]
+  expect best_rests(trip_at("06:00", always_full)) fails Unreachable { place: 2 }
+}
