@@ -1,4 +1,6 @@
 import ./duty { Duty }
+import ./itinerary { Itinerary }
+import ./model
 import ./samples { dock, lot, minutes, trip_at }
 
 test "a short trip has no stops" {
@@ -50,4 +52,26 @@ test "it names the first place that can't be reached" {
 
   always_full = [lot("5:00", "00:00-24:00"), dock("5:00")]
   expect best_rests(trip_at("06:00", always_full)) fails Unreachable { place: 2 }
+}
+
+// The search's arrival and count of stops.
+fn outcome(trip: Trip) -> (Int, Int)? {
+  rests = best_rests(trip) catch _ { return none }
+  itinerary = Itinerary.follow(trip, rests)
+  expect itinerary.first_fault(trip) is none
+  (itinerary.arrival(), rests.count(rest => rest > 0))
+}
+
+test "it finds the same arrival and number of stops as trying every stay" {
+  set_time_limit(120s)
+  var with_several_stops = 0, impossible = 0
+  for seed in 0..1000 {
+    trip = model.random_trip(u64(seed))
+    expected = model.best(trip)
+    expect (seed, outcome(trip)) == (seed, expected)
+    if expected is none { impossible += 1 }
+    if expected is some((_, 2..)) { with_several_stops += 1 }
+  }
+
+  expect with_several_stops > 200 and impossible > 50
 }
