@@ -1,0 +1,1 @@
+# files: python/last_lot.py

@@ -1,0 +1,22 @@
+"""The Python side of old_planner.stet, which puts a trip in the old planner's terms."""
+import last_lot
+from stet import OldStop, Site, Stranded
+
+
+def old_place(place):
+    match place.site:
+        case Site.lot():
+            return last_lot.Lot(place.drive)
+        case Site.dock(dock):
+            hours = [(period.start, period.length) for period in dock.open]
+            return last_lot.Dock(place.drive, hours, dock.work)
+
+
+def stops(trip):
+    route = [old_place(place) for place in trip.route]
+    clock = last_lot.Clock(trip.departs, **trip.duty._asdict())
+    limits = last_lot.Limits(**trip.limits._asdict())
+    try:
+        return [OldStop(*stop) for stop in last_lot.plan(route, clock, limits)]
+    except last_lot.Stranded as stranded:
+        raise Stranded(stranded.position) from None

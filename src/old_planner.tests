@@ -1,0 +1,37 @@
+import ./duty { Duty }
+import ./itinerary { Itinerary }
+import ./model
+import ./samples { dock, lot, trip_at }
+
+test "it stops at the last lot within reach, even if that's full" {
+  route = [lot("7:00"), lot("1:00"), lot("2:00"), lot("1:00", "00:00-24:00"), dock("1:00")]
+  expect old_rests(trip_at("06:00", route)) == [0, 0, 30, 0, 600, 0]
+}
+
+test "it counts a wait at a dock against the shift" {
+  route = [dock("1:00", "12:00-14:00"), lot("1:00"), dock("1:00")]
+  expect old_rests(trip_at("00:00", route)) == [0, 0, 600, 0]
+}
+
+test "it rests before leaving if the driver is out of hours" {
+  expect old_rests(trip_at("06:00", [dock("1:00")], Duty { shift: 840 })) == [600, 0]
+}
+
+test "it says where it's stranded" {
+  expect old_rests(trip_at("06:00", [lot("1:00"), dock("8:01")])) fails :stranded(1)
+}
+
+test "its own clock agrees with the duty clock" {
+  for seed in 0..500 {
+    trip = model.random_trip(u64(seed))
+    rests = old_rests(trip) catch :stranded(_) { continue }
+    fault = Itinerary.follow(trip, rests).first_fault(trip)
+    expect fault is none | some((_, :lot_is_full | :waits_too_long))
+  }
+}
+
+test "an answer that doesn't fit the route is refused" {
+  (place, minutes) = each((-1, 30), (0, 30), (3, 30), (1, -1), (1, Int.max_value()))
+  OldPlanner.stops.answer_next([OldStop { place: 0, minutes: 30 }, OldStop { place, minutes }])
+  expect old_rests(trip_at("06:00", [lot("1:00"), dock("1:00")])) fails :broken(_)
+}
