@@ -1,0 +1,63 @@
+// Runs both planners, and judges what each proposes by the same rules. Neither is trusted.
+import ./itinerary { Fault, Itinerary }
+import ./old_planner { NoOldPlan }
+import ./safety { is_valid }
+import ./search
+import ./trip { Trip }
+
+pub type OldPlan =
+  | valid(Itinerary)
+  | faulty(itinerary: Itinerary, place: Size, fault: Fault)
+  | missing(NoOldPlan)
+
+pub type NewPlan = found(Itinerary) | unreachable(place: Size)
+
+pub data Comparison { old_plan: OldPlan, new_plan: NewPlan }
+
+pub fn compare(trip: Trip) -> Comparison {
+  // The new itinerary keeps every rule.
+  claim if result.new_plan is :found(itinerary) { is_valid(trip, itinerary.visits) }
+
+  // The old one is called valid exactly when it keeps them too.
+  claim if result.old_plan is :valid(itinerary) { is_valid(trip, itinerary.visits) }
+  claim if result.old_plan is :faulty(itinerary, _, _) { not is_valid(trip, itinerary.visits) }
+
+  // If it does, there's a new one that's no later at the last dock's gate, or in starting the work.
+  claim if result.old_plan is :valid(theirs) {
+    result.new_plan is :found(ours) and is_no_later(ours, theirs)
+  }
+
+  old_plan = judge_old_plan(trip)
+  new_plan = find_new_plan(trip)
+  Comparison { old_plan, new_plan: earlier_of(new_plan, old_plan) }
+}
+
+spec fn is_no_later(ours: Itinerary, theirs: Itinerary) -> Bool {
+  (our_last, their_last) =
+    (ours.visits[ours.visits.size - 1], theirs.visits[theirs.visits.size - 1])
+  safety.arrives(our_last) <= safety.arrives(their_last)
+    and safety.arrives(our_last) + our_last.waiting
+      <= safety.arrives(their_last) + their_last.waiting
+}
+
+fn judge_old_plan(trip: Trip) -> OldPlan {
+  rests = old_planner.old_rests(trip) catch reason { return :missing(reason) }
+  itinerary = Itinerary.follow(trip, rests)
+  (place, fault) = itinerary.first_fault(trip) else return :valid(itinerary)
+  :faulty(itinerary, place, fault)
+}
+
+fn find_new_plan(trip: Trip) -> NewPlan {
+  rests = search.best_rests(trip) catch e { return :unreachable(e.place) }
+  itinerary = Itinerary.follow(trip, rests)
+  if itinerary.first_fault(trip) is not none { panic("the search proposed an invalid itinerary") }
+  :found(itinerary)
+}
+
+// The search should never lose to a valid old itinerary, but that's only tested. Taking the earlier
+// of the two is what makes it certain for the driver.
+fn earlier_of(take new_plan: NewPlan, old_plan: OldPlan) -> NewPlan {
+  :valid(theirs) = old_plan else return new_plan
+  if new_plan is :found(ours) and ours.arrival() <= theirs.arrival() { return new_plan }
+  :found(theirs)
+}
