@@ -1,0 +1,17 @@
+fn hours(notes: LotNotes, lot: Str) -> Text {
+  notes.full_hours(lot).map(period => "{period}").join(" ")
+}
+
+test "notes on one lot are pooled, however its name is typed" {
+  var notes = LotNotes()
+  notes.add_file("lot,full\nBig Oak,18:00-05:00\nElm,20:00-04:00\n")
+  notes.add_file("by,full,lot\nAnn, 17:00-23:00 , big  OAK\nBo,18:00-05:00,Big Oak\n")
+  expect hours(notes, "BIG OAK") == "18:00-05:00 17:00-23:00"
+  expect hours(notes, "Pine") == ""
+}
+
+test "a note that can't be read is refused, since skipping it could hide a full lot" {
+  var notes = LotNotes()
+  row = each("Elm,evenings", "Elm,", "Elm,18:00", ",18:00-05:00")
+  expect notes.add_file("lot,full\n{row}\n") fails csv.RecordError { line: 2, .. }
+}
