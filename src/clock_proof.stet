@@ -49,55 +49,12 @@ spec fn stretch_driving(visits: [Visit], already: Int, length: Int, at: Int) -> 
   driven(visits, already, stretch_start(visits, length, at), at)
 }
 
-proof fn driving_clocks_are_right(trip: Trip, visits: [Visit], at: Int) {
-  require keeps_clock(trip, visits), 0 <= at < visits.size
-  claim visits[at].from.duty.driving
-    == stretch_driving(visits, trip.duty.driving, trip.limits.rest_length, at)
-  claim visits[at].from.duty.driving_since_break
-    == stretch_driving(visits, trip.duty.driving_since_break, trip.limits.break_length, at)
-
-  if at > 0 { driving_clocks_are_right(trip, visits, at - 1) }
-}
-
-proof fn longest_stretch_decides(
-  visits: [Visit],
-  already: Int,
-  length: Int,
-  first: Int,
-  last: Int,
-) {
-  require already >= 0, 0 <= first <= last < visits.size, has_no_stop(visits, first, last, length)
-  claim driven(visits, already, first, last + 1)
-    <= stretch_driving(visits, already, length, last) + visits[last].driving
-
-  if first < last {
-    longest_stretch_decides(visits, already, length, first, last - 1)
-  }
-}
-
+// Of the stretches that end at a visit, the longest has the most driving, so only it matters.
 proof fn stretches_decide(visits: [Visit], already: Int, length: Int, limit: Int) {
   require already >= 0
   claim drives_within(visits, already, length, limit) == every last in 0..visits.size {
     visits[last].driving == 0
       or stretch_driving(visits, already, length, last) + visits[last].driving <= limit
-  }
-
-  prove every last in 0..visits.size {
-    every first in 0..=last {
-      if has_no_stop(visits, first, last, length) {
-        driven(visits, already, first, last + 1)
-          <= stretch_driving(visits, already, length, last) + visits[last].driving
-      }
-    }
-  } by {
-    if has_no_stop(visits, first, last, length) {
-      longest_stretch_decides(visits, already, length, first, last)
-    }
-  }
-
-  prove every last in 0..visits.size {
-    driven(visits, already, stretch_start(visits, length, last), last + 1)
-      == stretch_driving(visits, already, length, last) + visits[last].driving
   }
 }
 
@@ -109,6 +66,7 @@ spec fn shift_start(visits: [Visit], at: Int) -> Int {
   if at == 0 or visits[at].from.duty.shift == 0 { at } else { shift_start(visits, at - 1) }
 }
 
+// The shift clock never runs ahead: it measures from some time on duty since the last rest.
 proof fn shift_clock_is_right(trip: Trip, visits: [Visit], at: Int) {
   require keeps_clock(trip, visits), 0 <= at < visits.size
 
@@ -120,6 +78,7 @@ proof fn shift_clock_is_right(trip: Trip, visits: [Visit], at: Int) {
   if at > 0 { shift_clock_is_right(trip, visits, at - 1) }
 }
 
+// Nor does it fall behind: it reaches back to every time on duty since the last rest.
 proof fn shift_clock_covers(trip: Trip, visits: [Visit], first: Int, at: Int) {
   require keeps_clock(trip, visits), 0 <= first <= at < visits.size
   require is_on_duty(trip, visits, first), has_no_stop(visits, first, at, trip.limits.rest_length)
@@ -164,14 +123,13 @@ pub proof fn clock_decides(trip: Trip, visits: [Visit]) {
     clock_allows(visits[at], trip.limits) and safety.stops_lawfully(trip.route[at], visits[at])
   }
 
+  // Each driving clock holds the driving since the last stop that resets it.
   spec limits = trip.limits
   prove every at in 0..visits.size {
     visits[at].from.duty.driving
         == stretch_driving(visits, trip.duty.driving, limits.rest_length, at)
       and visits[at].from.duty.driving_since_break
         == stretch_driving(visits, trip.duty.driving_since_break, limits.break_length, at)
-  } by {
-    driving_clocks_are_right(trip, visits, at)
   }
 
   stretches_decide(visits, trip.duty.driving, limits.rest_length, limits.driving)

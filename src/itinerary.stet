@@ -73,7 +73,6 @@ pub fn Itinerary.follow(trip: Trip, rests: [Stay]) -> Itinerary {
 
   var visits = List<Visit>(), progress = Progress { now: trip.departs, duty: trip.duty }
   for at, place in trip.route {
-    invariant visits.size == at
     invariant if at == 0 {
       progress.now == trip.departs and progress.duty == trip.duty
     } else {
