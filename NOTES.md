@@ -15,3 +15,15 @@
 4. I never arrive later than I would by a valid old itinerary.
 5. A plan drives the whole route in order, and starts each dock's work while that dock is open.
 6. If there's a way to make the trip within these rules, I get the one that arrives first.
+
+## Other rules that a user would notice
+- A truck that got into a lot before it filled may stay through the full hours. Any truck may drive past a full lot.
+- The truck already has its space at the start, so a plan may leave later than `departs`, whatever the notes say. That time is logged as resting, and doesn't begin a rested driver's shift.
+- Rest that was taken before `departs` doesn't count toward a break or a rest, and stops at two lots never add up to one.
+- A plan may park for less than a break, if that's the best way to time a lot or a dock. Such a stop resets no clock.
+- Only driving can break a limit. Waiting and working may run past the end of a shift.
+- A truck leaves a dock as soon as the work is done. To allow sleeping there, list a lot 0:00 away from it.
+- Among plans that arrive first, one with the fewest stops is chosen, and leaving late counts as a stop. No cushion is added, so a margin may be 0:00.
+- Lot names match whatever their case or spacing. Notes on lots that aren't on the route, and other columns, are ignored.
+- A note that can't be read, or an unknown field in the trip, stops the run.
+- If the old planner is stranded, raises an error or gives stops that don't fit the route, the output says so and the new plan is still printed.
