@@ -38,6 +38,17 @@ fn report_error(exit_code: u8, message: Str) -> u8 {
 }
 
 fn main() -> u8 {
+  // A caller can tell from the exit code that the plans were cut short.
+  claim if io.with_stdout failed _ { result == 3 }
+
+  // Otherwise they were printed, and the code says whether there's a new one.
+  claim if comparison.compare called and io.with_stdout never failed {
+    any comparison.compare(trip) returned plans {
+      io.printed() == report.text(trip, plans).bytes
+        and result == if plans.new_plan is :found(_) { 0 } else { 1 }
+    }
+  }
+
   options = cli.read<Options>(program) catch e { return cli.report(e) }
   trip = read_trip(options) catch e { return report_error(2, e.message) }
   plans = comparison.compare(trip)

@@ -74,3 +74,11 @@ test "a reader that goes away ends the tool with 141" with scenarios {
     expect process.wait_for_exit(1m) == 141
   })
 }
+
+test "a command with no trip exits with 2" with scenarios {
+  with_tool(() => {
+    stderr =
+      "sleep-en-route: too few arguments for TRIP [NOTES...]: expected at least 1 (see --help)\n"
+    expect run_command("") == CommandResult { exit_code: 2, stderr }
+  })
+}

@@ -10,3 +10,12 @@ code=0
 "$PROGRAM" missing 2> err || code=$?
 test "$code" = 2
 grep -q 'no such file or folder' err
+
+# Lost output exits with 3, whether or not there's a plan.
+sed 's/1:45/8:01/' "$examples/trip.json" > impossible.json
+for trip in "$examples/trip.json" impossible.json; do
+  code=0
+  "$PROGRAM" "$trip" > /dev/full 2> err || code=$?
+  test "$code" = 3
+  echo 'sleep-en-route: the output is incomplete: "standard output": the disk is full' | diff - err
+done
