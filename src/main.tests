@@ -82,3 +82,35 @@ test "a command with no trip exits with 2" with scenarios {
     expect run_command("") == CommandResult { exit_code: 2, stderr }
   })
 }
+
+// The places at which the new plan parks.
+fn new_stops(arguments: Str) -> List<Text> {
+  printed = run_command(arguments).stdout
+  (_, some(new_plan)) = printed.cut_text("NEW PLAN") else panic("the new plan is printed")
+  new_plan.lines().filter_map(line => line.cut_text("resting at ").1.map(place => "{place}"))
+}
+
+test "the notes in every file count, in whatever order they're given" with scenarios {
+  with_tool(() => {
+    write_file("ann", "lot,full\nCedar Rest Area,00:00-24:00\nBig Oak,00:00-12:00\n")
+    write_file("bo", "lot,full\nPlatte Fuel,00:00-24:00\n")
+    write_file("cy", "full,lot\n12:00-24:00,big oak\n")
+
+    // Between them they leave no lot within reach of the dock. Any two of them leave one.
+    all_three = each("ann bo cy", "ann cy bo", "bo ann cy", "bo cy ann", "cy ann bo", "cy bo ann")
+    expect run_command("trip {all_three}").exit_code == 1
+    expect new_stops("trip bo cy").last() == "Cedar Rest Area"
+    expect new_stops("trip ann cy").last() == "Platte Fuel"
+    expect new_stops("trip ann bo").last() == "Big Oak"
+  })
+}
+
+test "notes that are split among files give the same plans as one file" with scenarios {
+  with_tool(() => {
+    lines = example_notes.lines()
+    for at in 1..lines.size { write_file("part{at}", "{lines[0]}\n{lines[at]}\n") }
+    write_file("none", "{lines[0]}\n")
+    parts = each("part1 part2 part3 part4 none", "none part4 part3 part2 part1 part1")
+    expect run_command("trip {parts}") == CommandResult { stdout: example_plans }
+  })
+}
