@@ -13,8 +13,15 @@ pub type LotNotes { full_by_lot: Map<Text, List<Period>> = Map() }
 
 pub fn LotNotes.new() -> LotNotes { LotNotes {} }
 
-// Many people type these names, so case and spacing don't count.
-fn lot_key(name: Str) -> Text { unicode.name_key(name).words().list().join(" ") }
+// Many people type and paste these names, so case, spacing and invisible characters don't count.
+fn lot_key(name: Str) -> Text {
+  var visible = ""
+  for char in name.chars {
+    if not char.is_space() and not unicode.is_default_ignorable(char) { visible.push_char(char) }
+  }
+
+  unicode.name_key(visible)
+}
 
 // Adds the notes in a CSV file. Where notes disagree, a lot is full if any of them says so.
 pub fn LotNotes.add_file(edit self, text: Str) {
