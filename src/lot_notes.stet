@@ -3,18 +3,18 @@ import csv
 import unicode
 import ./daily { Period }
 
-type LotName = Text where not it.is_blank(), "can't be blank"
+pub type LotName = Text where not it.is_blank(), "can't be blank"
 
-data Note { lot: LotName, full: Period }
+pub data Note { lot: LotName, full: Period }
 
-Note is csv.Csv
+pub Note is csv.Csv
 
 pub type LotNotes { full_by_lot: Map<Text, List<Period>> = Map() }
 
 pub fn LotNotes.new() -> LotNotes { LotNotes {} }
 
 // Many people type and paste these names, so case, spacing and invisible characters don't count.
-fn lot_key(name: Str) -> Text {
+pub fn lot_key(name: Str) -> Text {
   var visible = ""
   for char in name.chars {
     if not char.is_space() and not unicode.is_default_ignorable(char) { visible.push_char(char) }
@@ -23,13 +23,41 @@ fn lot_key(name: Str) -> Text {
   unicode.name_key(visible)
 }
 
-// Adds the notes in a CSV file. Where notes disagree, a lot is full if any of them says so.
-pub fn LotNotes.add_file(edit self, text: Str) {
-  for note in csv.decode<Note>(text, ',', csv.RecordOptions { trim_cells: true }) {
+// The notes in a CSV file.
+pub fn parse(text: Str) -> List<Note> {
+  csv.decode<Note>(text, ',', csv.RecordOptions { trim_cells: true })
+}
+
+// One of these notes says that the lot with this key is full in this period.
+pub spec fn is_noted(notes: [Note], key: Text, period: Period) -> Bool {
+  any note in notes { lot_key(note.lot) == key and note.full == period }
+}
+
+pub spec fn LotNotes.lists(self, key: Text, period: Period) -> Bool {
+  @full_by_lot.get(key) is some(full) and full.has(period)
+}
+
+// Where notes disagree, a lot is full if any of them says so.
+pub fn LotNotes.add(edit self, notes: [Note]) {
+  claim every key: Text {
+    every period: Period {
+      @lists(key, period) == ((old self).lists(key, period) or is_noted(notes, key, period))
+    }
+  }
+
+  for at, note in notes {
+    invariant every key: Text {
+      every period: Period {
+        @lists(key, period) == ((old self).lists(key, period) or is_noted(notes[..at], key, period))
+      }
+    }
+
     @full_by_lot.get_or_insert(lot_key(note.lot), []).push_unique(note.full)
   }
 }
 
 pub fn LotNotes.full_hours(self, lot: Str) -> List<Period> {
+  claim every period: Period { result.has(period) == @lists(lot_key(lot), period) }
+
   @full_by_lot.get(lot_key(lot)) else []
 }

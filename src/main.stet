@@ -5,7 +5,8 @@ import cli
 import io
 import system
 import ./comparison
-import ./lot_notes { LotNotes }
+import ./daily { Period }
+import ./lot_notes { LotNotes, Note, lot_key }
 import ./report
 import ./trip { Trip }
 import ./trip_file
@@ -22,11 +23,49 @@ Options is cli.Cli { trip as "TRIP", notes as "NOTES" }
 
 type BadInput { message: Text }
 
+fn read_notes(file: cli.File) -> List<Note> {
+  claim if succeeds {
+    any io.read_text(path, _) returned text {
+      path == file.path() and result == lot_notes.parse(text)
+    }
+  }
+
+  text = io.read_text(file.path()) catch e { fail BadInput { message: e.unquoted() } }
+  lot_notes.parse(text) catch e { fail BadInput { message: "{file}: {e}" } }
+}
+
+// A note in one of the files that have been read says that this lot is full in this period.
+spec fn was_noted(key: Text, period: Period) -> Bool {
+  any read_notes(_) returned notes { lot_notes.is_noted(notes, key, period) }
+}
+
 fn read_trip(options: Options) -> Trip {
+  // Every file of notes is read, and a lot ahead is full in just the periods that they give it.
+  claim if succeeds {
+    every file in options.notes {
+      any read_notes(read) returned _ { read == file }
+    }
+  }
+
+  claim if succeeds {
+    every place in result.route[1..] {
+      if place.site is :lot(full) {
+        every period: Period { full.has(period) == was_noted(lot_key(place.name), period) }
+      }
+    }
+  }
+
   var notes = LotNotes()
-  for file in options.notes {
-    text = io.read_text(file.path()) catch e { fail BadInput { message: e.unquoted() } }
-    notes.add_file(text) catch e { fail BadInput { message: "{file}: {e}" } }
+  for at, file in options.notes {
+    invariant every done in options.notes[..at] {
+      any read_notes(read) returned _ { read == done }
+    }
+
+    invariant every key: Text {
+      every period: Period { notes.lists(key, period) == was_noted(key, period) }
+    }
+
+    notes.add(read_notes(file))
   }
 
   bytes = io.read(options.trip.path()) catch e { fail BadInput { message: e.unquoted() } }
@@ -38,6 +77,13 @@ fn report_error(exit_code: u8, message: Str) -> u8 {
 }
 
 fn main() -> u8 {
+  // What's planned is the trip that the command line names, with all of its notes.
+  claim before comparison.compare(trip) {
+    any cli.read<Options>(_, _, _, _, _) returned options {
+      any read_trip(given) returned read { given == options and read == trip }
+    }
+  }
+
   // A caller can tell from the exit code that the plans were cut short.
   claim if io.with_stdout failed _ { result == 3 }
 

@@ -2,7 +2,7 @@
 import json { Json }
 import ./daily { Length, Period, TimeOfDay }
 import ./duty { Duty, Limits }
-import ./lot_notes { LotNotes }
+import ./lot_notes { LotNotes, lot_key }
 import ./trip { Dock, Place, Trip }
 
 type Name = Text where not it.is_blank(), "can't be blank"
@@ -75,6 +75,15 @@ fn PlaceEntry.place(self, notes: LotNotes) -> Place {
 
 // An unknown field is refused, so that a misspelled one can't quietly drop a limit.
 pub fn parse(bytes: [u8], notes: LotNotes) -> Trip {
+  // Each lot ahead is full in just the periods that the notes list under its name.
+  claim if succeeds {
+    every place in result.route[1..] {
+      if place.site is :lot(full) {
+        every period: Period { full.has(period) == notes.lists(lot_key(place.name), period) }
+      }
+    }
+  }
+
   file = json.decode_strict<TripFile>(bytes)
 
   // The truck already has its space at the start, whatever the notes say.

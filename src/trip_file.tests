@@ -13,7 +13,7 @@ const sample = """
 
 test "every field is read, and notes apply to the lots ahead but not to the start" {
   var notes = LotNotes()
-  notes.add_file("lot,full\nLot,18:00-05:00\n")
+  notes.add(lot_notes.parse("lot,full\nLot,18:00-05:00\n"))
   route = [lot("7:00", "18:00-05:00"), dock("0:20", "06:00-10:00 13:00-15:00", "1:30", 45)]
   expect parse(sample, notes)
     == trip_at("09:00", route, Duty { shift: 180, driving: 120, driving_since_break: 60 })
