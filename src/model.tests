@@ -1,16 +1,20 @@
 // A slow planner that's written from the rules alone, and random trips that are small enough for
-// it. Every time in those trips is a whole number of ticks, and the model tries every stay in
-// ticks.
+// it. The model tries every stay in steps of one tick. A long trip takes days, so its tick is two
+// hours. A short trip's tick is a minute, and the model only looks an hour ahead.
 import random
-import ./daily { Period }
+import ./daily { Period, day }
 import ./duty { Duty, Limits }
 import ./trip { Dock, Place, Trip }
 
-const tick = 120
-const ticks_in_day = 12
+pub const long_tick = 120
+pub const short_trip_length = 60
+
+fn between(edit rng: random.Rng, least: Int, most: Int) -> Int {
+  least + rng.below(most - least + 1)
+}
 
 fn ticks(edit rng: random.Rng, least: Int, most: Int) -> Int {
-  (least + rng.below(most - least + 1)) * tick
+  between(edit rng, least, most) * long_tick
 }
 
 fn random_hours(edit rng: random.Rng, count: Int) -> List<Period> {
@@ -65,29 +69,89 @@ pub fn random_trip(seed: u64) -> Trip {
   Trip { departs: ticks(edit rng, 0, 11), limits, duty, route }
 }
 
-data Driver { now: Int, shift_began: Int?, driven: Int, driven_since_break: Int }
-
-fn is_listed(hours: [Period], now: Int) -> Bool {
-  for period in hours {
-    for step in 0..period.length / tick {
-      if (period.start / tick + step) % ticks_in_day == now / tick % ticks_in_day { return true }
-    }
+// Hours that begin within a short trip's length of its departure.
+fn hours_soon_after(edit rng: random.Rng, departs: Int, count: Int) -> List<Period> {
+  var hours = List<Period>()
+  for _ in 0..count {
+    start = (departs + rng.below(short_trip_length)) % day
+    hours.push(Period { start, length: between(edit rng, 1, 15) })
   }
 
-  false
+  hours
+}
+
+fn random_near_place(edit rng: random.Rng, departs: Int, is_dock: Bool) -> Place {
+  drive = between(edit rng, 0, 6)
+  count = rng.below(4)
+  if not is_dock {
+    return Place { name: "Lot", drive, site: :lot(hours_soon_after(edit rng, departs, count)) }
+  }
+
+  dock = Dock {
+    open: hours_soon_after(edit rng, departs, count + 2),
+    work: between(edit rng, 0, 3),
+    max_wait: if rng.below(2) == 0 { between(edit rng, 0, 3) } else { none },
+  }
+
+  Place { name: "Dock", drive, site: :dock(dock) }
+}
+
+// A trip whose limits and hours are a few minutes long. Half of them run past midnight.
+pub fn random_short_trip(seed: u64) -> Trip {
+  var rng = random.new(seed)
+  departs = if rng.below(2) == 0 { rng.below(day) } else { day - between(edit rng, 1, 20) }
+  var route: List<Place> = [Place { name: "Start", drive: 0, site: :lot([]) }]
+  for _ in 0..between(edit rng, 1, 6) {
+    is_dock = rng.below(5) == 0
+    route.push(random_near_place(edit rng, departs, is_dock))
+  }
+
+  route.push(random_near_place(edit rng, departs, true))
+  break_length = between(edit rng, 1, 6)
+  limits = Limits {
+    driving: between(edit rng, 6, 18),
+    shift: between(edit rng, 8, 26),
+    driving_between_breaks: between(edit rng, 5, 11),
+    break_length,
+    rest_length: break_length + between(edit rng, 0, 12),
+  }
+
+  var duty = Duty {}
+  if rng.below(2) == 0 {
+    driving_since_break = between(edit rng, 0, 4)
+    driving = driving_since_break + between(edit rng, 0, 4)
+    duty = Duty { shift: driving + between(edit rng, 0, 6), driving, driving_since_break }
+  }
+
+  Trip { departs, limits, duty, route }
+}
+
+// The model takes steps of `tick`, and gives up on a truck that isn't there by `deadline`.
+pub data Effort { tick: Int, deadline: Int = Int.max_value() }
+
+data Driver { now: Int, shift_began: Int?, driven: Int, driven_since_break: Int }
+
+// For each minute of the day, whether it's in these hours.
+fn timetable(hours: [Period]) -> List<Bool> {
+  var is_listed = List.filled(day, false)
+  for period in hours {
+    for minute in period.start..period.start + period.length { is_listed[minute % day] = true }
+  }
+
+  is_listed
 }
 
 // Spends a tick on duty, and returns when the shift began.
-fn Driver.work(edit self) -> Int {
+fn Driver.work(edit self, tick: Int) -> Int {
   began = @shift_began else @now
   @shift_began = began
   @now += tick
   began
 }
 
-fn Driver.drive(edit self, minutes: Int, limits: Limits) -> Bool {
+fn Driver.drive(edit self, minutes: Int, limits: Limits, tick: Int) -> Bool {
   for _ in 0..minutes / tick {
-    began = @work()
+    began = @work(tick)
     @driven += tick
     @driven_since_break += tick
     if @now - began > limits.shift or @driven > limits.driving { return false }
@@ -98,19 +162,25 @@ fn Driver.drive(edit self, minutes: Int, limits: Limits) -> Bool {
 }
 
 // Every state in which a driver who has just arrived can leave, and whether that took a stop.
-fn ways_to_leave(take driver: Driver, place: Place, limits: Limits) -> List<(Driver, Int)> {
-  arrived = driver.now
+fn ways_to_leave(
+  take driver: Driver,
+  place: Place,
+  is_listed: [Bool],
+  limits: Limits,
+  effort: Effort,
+) -> List<(Driver, Int)> {
+  (arrived, tick) = (driver.now, effort.tick)
   match place.site {
     :dock(dock) => {
-      while not is_listed(dock.open, driver.now) { _ = driver.work() }
+      while not is_listed[driver.now % day] { _ = driver.work(tick) }
       if dock.max_wait is some(longest) and driver.now - arrived > longest { return [] }
-      for _ in 0..dock.work / tick { _ = driver.work() }
+      for _ in 0..dock.work / tick { _ = driver.work(tick) }
       [(driver, 0)]
     }
-    :lot(full) => {
+    :lot(_) => {
       var ways: List<(Driver, Int)> = [(driver, 0)]
-      if is_listed(full, arrived) { return ways }
-      for _ in 0..limits.rest_length / tick + ticks_in_day + 1 {
+      if is_listed[arrived % day] { return ways }
+      while driver.now <= min(arrived + limits.rest_length + day, effort.deadline) {
         driver.now += tick
         if driver.now - arrived >= limits.break_length { driver.driven_since_break = 0 }
         if driver.now - arrived >= limits.rest_length {
@@ -126,7 +196,7 @@ fn ways_to_leave(take driver: Driver, place: Place, limits: Limits) -> List<(Dri
 }
 
 // The earliest arrival, and the fewest stops that give it.
-pub fn best(trip: Trip) -> (Int, Int)? {
+pub fn best(trip: Trip, effort: Effort) -> (Int, Int)? {
   start = Driver {
     now: trip.departs,
     shift_began: if trip.duty.shift > 0 { trip.departs - trip.duty.shift } else { none },
@@ -137,11 +207,17 @@ pub fn best(trip: Trip) -> (Int, Int)? {
   var fewest_stops = Map.of_pairs([(start, 0)]), arrivals = List<(Int, Int)>()
   for place in trip.route {
     var next = Map<Driver, Int>()
+    is_listed = timetable(match place.site {
+      :lot(full) => full
+      :dock(dock) => dock.open
+    })
+
     arrivals.clear()
     for before, stops in fewest_stops {
       var driver = copy before
-      if not driver.drive(place.drive, trip.limits) { continue }
-      for (after, added) in ways_to_leave(driver, place, trip.limits) {
+      if not driver.drive(place.drive, trip.limits, effort.tick) { continue }
+      if driver.now > effort.deadline { continue }
+      for (after, added) in ways_to_leave(driver, place, is_listed, trip.limits, effort) {
         arrivals.push((driver.now, stops))
         edit fewest = next.get_or_insert(after, stops + added)
         fewest = min(fewest, stops + added)

@@ -39,6 +39,11 @@ test "a driver who is out of hours rests first" {
   expect best_rests(trip_at("06:00", [dock("0:01")], duty)) == [600, 0]
 }
 
+test "a rest can be stretched by a minute short of a day" {
+  trip = trip_at("06:00", [dock("0:01", "16:00-16:01", max_wait: 0)], Duty { shift: 900 })
+  expect best_rests(trip) == [600 + day - 1, 0]
+}
+
 test "the longest rest that can be asked for can still be stretched" {
   trip = trip_at("06:00", [dock("0:01", "05:00-05:01", max_wait: 0)], Duty { shift: 900 })
   longest = Trip { ..trip, limits: Limits { ..trip.limits, rest_length: minutes("9999:59") } }
@@ -67,11 +72,27 @@ test "it finds the same arrival and number of stops as trying every stay" {
   var with_several_stops = 0, impossible = 0
   for seed in 0..1000 {
     trip = model.random_trip(u64(seed))
-    expected = model.best(trip)
+    expected = model.best(trip, model.Effort { tick: model.long_tick })
     expect (seed, outcome(trip)) == (seed, expected)
     if expected is none { impossible += 1 }
     if expected is some((_, 2..)) { with_several_stops += 1 }
   }
 
   expect with_several_stops > 200 and impossible > 50
+}
+
+test "it's right to the minute on short trips" {
+  set_time_limit(120s)
+  var with_several_stops = 0, too_late = 0
+  for seed in 0..1000 {
+    trip = model.random_short_trip(u64(seed))
+    deadline = trip.departs + model.short_trip_length
+    expected = model.best(trip, model.Effort { tick: 1, deadline })
+    in_time = if outcome(trip) is some(found) and found.0 <= deadline { found } else { none }
+    expect (seed, in_time) == (seed, expected)
+    if expected is none { too_late += 1 }
+    if expected is some((_, 2..)) { with_several_stops += 1 }
+  }
+
+  expect with_several_stops > 200 and too_late > 50
 }
