@@ -1,0 +1,256 @@
+"""Runs the built program on a trip, and checks every line that it prints.
+
+Only the new plan's stops are taken from the output. The old plan's stops, and both plans' times,
+faults, margins and totals, are worked out here from the rules. All times are in minutes.
+"""
+import json
+import os
+import re
+import subprocess
+from dataclasses import asdict, dataclass, replace
+
+DAY = 24 * 60
+
+
+@dataclass
+class Limits:
+    driving: int
+    shift: int
+    driving_between_breaks: int
+    break_length: int
+    rest_length: int
+
+
+@dataclass
+class Place:
+    name: str
+    drive: int
+    hours: list  # when a lot is full or a dock is open, as (from, until) pairs
+    is_dock: bool = False
+    work: int = 0
+    max_wait: int | None = None
+
+    def is_listed(self, now):
+        minute = now % DAY
+        return any(a <= minute < b if a < b else not b <= minute < a for a, b in self.hours)
+
+    def until(self, now, is_listed):
+        return next((wait for wait in range(DAY) if self.is_listed(now + wait) == is_listed), None)
+
+
+@dataclass
+class Driver:
+    now: int
+    shift_began: int | None = None
+    driven: int = 0
+    since_break: int = 0
+
+    def after_work(self, minutes):
+        began = self.now if self.shift_began is None and minutes > 0 else self.shift_began
+        return replace(self, now=self.now + minutes, shift_began=began)
+
+    def after_drive(self, minutes):
+        driven, since_break = self.driven + minutes, self.since_break + minutes
+        return replace(self.after_work(minutes), driven=driven, since_break=since_break)
+
+    def after_stop(self, minutes, limits):
+        if minutes >= limits.rest_length:
+            return Driver(self.now + minutes)
+        since_break = 0 if minutes >= limits.break_length else self.since_break
+        return replace(self, now=self.now + minutes, since_break=since_break)
+
+    def tightest(self, limits):
+        shift = 0 if self.shift_began is None else self.now - self.shift_began
+        margins = [
+            (limits.driving - self.driven, "driving limit"),
+            (limits.shift - shift, "shift limit"),
+            (limits.driving_between_breaks - self.since_break, "limit between breaks"),
+        ]
+        return min(margins, key=lambda margin: margin[0])
+
+
+@dataclass
+class Trip:
+    driver: Driver
+    limits: Limits
+    route: list  # The first place is the start.
+
+
+def length(minutes):
+    return f"{minutes // 60}:{minutes % 60:02}"
+
+
+def moment(now):
+    return f"day {now // DAY + 1} {now % DAY // 60:02}:{now % 60:02}"
+
+
+def period(hours):
+    return f"{length(hours[0])}-{length(hours[1])}"
+
+
+def trip_json(trip):
+    def entry(place):
+        fields = {"type": "lot", "name": place.name, "drive": length(place.drive)}
+        if place.is_dock:
+            fields.update(type="dock", open=list(map(period, place.hours)), work=length(place.work))
+        if place.max_wait is not None:
+            fields.update(max_wait=length(place.max_wait))
+        return fields
+
+    driver = trip.driver
+    fields = {
+        "start": trip.route[0].name,
+        "departs": length(driver.now),
+        "limits": {name: length(minutes) for name, minutes in asdict(trip.limits).items()},
+        "route": list(map(entry, trip.route[1:])),
+    }
+    if driver.shift_began is not None:
+        fields["used"] = {
+            "shift": length(driver.now - driver.shift_began),
+            "driving": length(driver.driven),
+            "driving_since_break": length(driver.since_break),
+        }
+    return json.dumps(fields)
+
+
+def run(trip, rng):
+    """Scatters the notes on lots among three files, with their names typed in different ways."""
+    notes = {name: "lot,full\n" for name in ("ann.csv", "bo.csv", "cy.csv")}
+    for lot in (place for place in trip.route if not place.is_dock):
+        for hours in lot.hours:
+            name = rng.choice([lot.name, lot.name.upper(), lot.name.replace(" ", "  ")])
+            notes[rng.choice(list(notes))] += f"{name},{period(hours)}\n"
+
+    files = {"trip.json": trip_json(trip), **notes}
+    for name, text in files.items():
+        with open(name, "w") as file:
+            file.write(text)
+    return subprocess.run([os.environ["PROGRAM"], *files], capture_output=True, text=True)
+
+
+def serve(driver, place):
+    """Returns the driver on arriving, the wait, and the driver once any work is done."""
+    arrived = driver.after_drive(place.drive)
+    wait = place.until(arrived.now, True) if place.is_dock else 0
+    return arrived, wait, arrived.after_work(wait + place.work)
+
+
+def drive_through(driver, places, limits):
+    """Returns the driver after these places, or None if a drive would pass a limit."""
+    for place in places:
+        arrived, _, driver = serve(driver, place)
+        if place.drive > 0 and arrived.tightest(limits)[0] < 0:
+            return None
+    return driver
+
+
+def old_stops(trip):
+    """Stops only where the next lot is out of reach. Also returns where it's stranded, if it is."""
+    route, limits, driver, stops = trip.route, trip.limits, trip.driver, {}
+    ends = [at for at, place in enumerate(route) if not place.is_dock] + [len(route) - 1]
+    for here, ahead in zip(ends, ends[1:]):
+        for stay in (0, limits.break_length, limits.rest_length):
+            leg = route[here + 1 : ahead + 1]
+            if later := drive_through(driver.after_stop(stay, limits), leg, limits):
+                driver, stops[route[here].name] = later, stay
+                break
+        else:
+            return stops, route[here].name
+    return stops, None
+
+
+def place_margin(place, now):
+    if not place.is_dock:
+        if not place.hours:
+            return "no notes on this lot"
+        fills = place.until(now, True)
+        return f"lot fills in {length(fills)}" if fills else "lot is FULL"
+    if not place.is_listed(now):
+        return f"dock opens in {length(place.until(now, True))}"
+    closes = place.until(now, False)
+    return "dock is always open" if closes is None else f"dock closes in {length(closes)}"
+
+
+def follow(trip, stops):
+    """Returns the rows to be printed for these stops, the arrival, and whether they're valid."""
+    driver, log, margins, faults = trip.driver, [], [], []
+    totals = dict.fromkeys(["driving", "working", "waiting", "resting"], 0)
+    for place in trip.route:
+        name, stay, now = place.name, stops.get(place.name, 0), driver.now
+        arrived, wait, driver = serve(driver, place)
+        driver = driver.after_stop(stay, trip.limits)
+
+        left, limit = arrived.tightest(trip.limits)
+        if place.drive > 0 and left < 0:
+            faults.append(f"passes the {limit} on the way to {name}")
+        if stay > 0 and place.is_dock:
+            faults.append(f"parks at {name}, which is a dock")
+        if stay > 0 and place.is_listed(arrived.now):
+            faults.append(f"parks at {name} when that's listed as full")
+        if place.max_wait is not None and wait > place.max_wait:
+            faults.append(f"waits at {name} for longer than that dock allows")
+
+        if place is not trip.route[0] and (place.is_dock or stay > 0):
+            margin = f"{length(abs(left))} {'past' if left < 0 else 'to'} the {limit}"
+            margins.append([name, moment(arrived.now), margin, place_margin(place, arrived.now)])
+
+        spent = {"driving": place.drive, "waiting": wait, "working": place.work, "resting": stay}
+        for activity, minutes in spent.items():
+            if minutes > 0:
+                goes_on = activity == "driving" and log and log[-1][2].startswith("driving")
+                start = log.pop()[0] if goes_on else now
+                now += minutes
+                totals[activity] += minutes
+                doing = f"{activity} {'to' if activity == 'driving' else 'at'} {name}"
+                log.append((start, now, doing))
+
+    arrives, starts = moment(arrived.now), moment(arrived.now + wait)
+    parts = " + ".join(f"{length(minutes)} {activity}" for activity, minutes in totals.items())
+    rows = [
+        *([f"NOT VALID: it {fault}."] for fault in faults[:1]),
+        [f"Arrives at {name} on {arrives}. Work starts on {starts}."],
+        ["From", "For", "Doing"],
+        *([moment(start), length(end - start), doing] for start, end, doing in log),
+        ["Stop", "Arrives", "Driving margin", "Margin at the stop"],
+        *margins,
+        [f"In all: {parts} = {length(driver.now - trip.driver.now)}"],
+    ]
+    return rows, arrived.now, not faults
+
+
+def audit(trip, rng):
+    """Fails unless all of the output is right, and returns it."""
+    result = run(trip, rng)
+    printed = result.stdout
+    assert result.stderr == "", result.stderr
+
+    stops, stranded_at = old_stops(trip)
+    old_rows, old_arrival, is_old_valid = follow(trip, stops)
+    if stranded_at:
+        old_rows, is_old_valid = [[f"None: it's stranded at {stranded_at}."]], False
+
+    new_part = printed.split("NEW PLAN\n")[1]
+    no_way = r"None: no choice of stops gets to .+ within the limits and the hours\."
+    if refusal := re.match(no_way, new_part):
+        assert not is_old_valid, "the old plan shows that there's a way"
+        new_rows, verdict = [[refusal[0]]], "There's no valid itinerary for this trip."
+    else:
+        stays = re.findall(r"(\d+):(\d\d)  resting at (.+)", new_part)
+        stops = {name: int(hours) * 60 + int(minutes) for hours, minutes, name in stays}
+        new_rows, arrival, is_valid = follow(trip, stops)
+        assert is_valid, new_rows[0]
+        if not is_old_valid:
+            verdict = "Only the new plan is valid."
+        elif arrival == old_arrival:
+            verdict = "Both plans are valid, and arrive at the same time."
+        else:
+            saved = old_arrival - arrival
+            assert saved > 0, "the old plan arrives first"
+            verdict = f"Both plans are valid. The new one arrives {length(saved)} earlier."
+
+    expected = [["OLD PLAN"], *old_rows, ["NEW PLAN"], *new_rows, [verdict]]
+    rows = [re.split("  +", line) for line in printed.splitlines() if line]
+    for row, expected_row in zip(rows, expected, strict=True):
+        assert row == expected_row, f"printed {row}, and not {expected_row}"
+    assert result.returncode == (1 if refusal else 0)
+    return printed
