@@ -46,7 +46,7 @@ class Stranded(Exception):
 
 def after_parking(clock, minutes, limits):
     now = clock.now + minutes
-    if minutes >= limits.rest_length:
+    if minutes >= limits.rest_length or clock.shift == 0:
         return Clock(now)
     return Clock(now, clock.shift + minutes, clock.driving, 0)
 

@@ -17,6 +17,11 @@ test "it rests before leaving if the driver is out of hours" {
   expect old_rests(trip_at("06:00", [dock("1:00")], Duty { shift: 840 })) == [600, 0]
 }
 
+test "a break before leaving doesn't begin a rested driver's shift" {
+  route = [dock("1:00", "12:30-14:00"), dock("1:00")]
+  expect old_rests(trip_at("00:00", route)) == [30, 0, 0]
+}
+
 test "it says where it's stranded" {
   expect old_rests(trip_at("06:00", [lot("1:00"), dock("8:01")])) fails :stranded(1)
 }
