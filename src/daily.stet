@@ -115,6 +115,12 @@ pub fn until_start(hours: [Period], time: Time) -> MinuteOfDay? {
 
 // How long it is until none of these periods is in force. It's none if they fill the whole day.
 pub fn until_end(hours: [Period], time: Time) -> MinuteOfDay? {
+  claim (result is none) == every later in time..time + day { is_within(hours, later) }
+  claim if result is some(wait) {
+    not is_within(hours, time + wait)
+      and every sooner in time..time + wait { is_within(hours, sooner) }
+  }
+
   for wait in 0..day {
     if not covers(hours, time + wait) { return wait }
   }

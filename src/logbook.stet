@@ -1,7 +1,7 @@
 // An itinerary as a driver would log it, with one entry for each stretch of one activity.
 import ./daily { Stay, Time }
 import ./itinerary { Visit }
-import ./safety { leaves }
+import ./safety { arrives, leaves }
 
 pub type Activity = driving | working | waiting | resting
 
@@ -22,6 +22,9 @@ pub type Logbook {
   claim @entries.sum(entry => entry.end - entry.start) == @end - @start
   claim if @entries.last() is some(last) { last.end == @end }
 
+  // The entries are in order.
+  claim every at in 1..@entries.size { @entries[at].start == @entries[at - 1].end }
+
 spec fn logged(entries: [Entry], activity: Activity) -> Int {
   entries.sum(entry => if entry.activity == activity { entry.end - entry.start } else { 0 })
 }
@@ -35,12 +38,49 @@ spec fn spent(visit: Visit, activity: Activity) -> Int {
   }
 }
 
+// A visit is a drive, a wait, work and a rest, in that order.
+spec fn begins(visit: Visit, activity: Activity) -> Int {
+  match activity {
+    :driving => visit.from.now
+    :waiting => arrives(visit)
+    :working => arrives(visit) + visit.waiting
+    :resting => leaves(visit) - visit.resting
+  }
+}
+
+spec fn is_doing(visit: Visit, activity: Activity, minute: Int) -> Bool {
+  begins(visit, activity) <= minute < begins(visit, activity) + spent(visit, activity)
+}
+
+spec fn is_logged_as(entries: [Entry], activity: Activity, minute: Int) -> Bool {
+  any entry in entries {
+    entry.activity == activity and entry.start <= minute < entry.end
+  }
+}
+
+spec fn records(entries: [Entry], visits: [Visit]) -> Bool {
+  every activity: Activity {
+    every minute: Int {
+      is_logged_as(entries, activity, minute)
+        == any visit in visits { is_doing(visit, activity, minute) }
+    }
+  }
+}
+
 // A drive that passes a lot goes on in the same entry.
 fn Logbook.add(edit self, activity: Activity, place: Size, minutes: Stay) {
   claim @start == old @start and @end == old @end + minutes
   claim every kind: Activity {
     logged(@entries, kind)
       == logged(old @entries, kind) + if kind == activity { minutes } else { 0 }
+  }
+
+  claim every kind: Activity {
+    every minute: Int {
+      is_logged_as(@entries, kind, minute)
+        == (is_logged_as(old @entries, kind, minute)
+          or (kind == activity and old @end <= minute < @end))
+    }
   }
 
   if minutes == 0 { return }
@@ -63,16 +103,17 @@ pub fn Logbook.of(visits: [Visit]) -> Logbook {
     logged(result.entries, activity) == visits.sum(visit => spent(visit, activity))
   }
 
-  // It ends as the itinerary does.
+  // It ends as the itinerary does, and logs each minute as what the truck is doing then.
   claim if (every at in 1..visits.size { visits[at].from.now == leaves(visits[at - 1]) }) {
-    result.end == leaves(visits[visits.size - 1])
+    result.end == leaves(visits[visits.size - 1]) and records(result.entries, visits)
   }
 
   start = visits[0].from.now
   var logbook = Logbook { start, end: start, entries: [] }
   for at, visit in visits {
     invariant if (every next in 1..at { visits[next].from.now == leaves(visits[next - 1]) }) {
-      logbook.end == if at == 0 { start } else { leaves(visits[at - 1]) }
+      logbook.end == (if at == 0 { start } else { leaves(visits[at - 1]) })
+        and records(logbook.entries, visits[..at])
     }
 
     logbook.add(:driving, at, visit.driving)
