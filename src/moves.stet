@@ -1,0 +1,158 @@
+// A trip as a series of moves, each to the next place on the route. It's only for proofs. The
+// search is proved in these terms, and `moves_decide` ties them to the rules in safety.stet.
+import ./clock_proof { keeps_clock }
+import ./daily { Stay, day }
+import ./duty { Limits }
+import ./itinerary { Progress, Visit }
+import ./safety
+import ./trip { Place, Trip }
+
+// A truck as it leaves a place.
+pub spec data Truck {
+  now: Int,
+  shift: Int,
+  driving: Int,
+  driving_since_break: Int,
+  stop_count: Int,
+}
+
+pub spec fn truck_at(progress: Progress, stop_count: Int) -> Truck {
+  duty = progress.duty
+  Truck {
+    now: progress.now,
+    shift: duty.shift,
+    driving: duty.driving,
+    driving_since_break: duty.driving_since_break,
+    stop_count,
+  }
+}
+
+pub spec fn Truck.minute(self) -> Int { @now.floor_mod(day) }
+
+spec fn wait_at(place: Place, time: Int) -> Int {
+  match place.site {
+    :lot(_) => 0
+    :dock(dock) => daily.until_start(dock.open, time.floor_mod(day)) else 0
+  }
+}
+
+// Drives to the place, and does any work there.
+pub spec fn Truck.served(self, place: Place) -> Truck {
+  work = if place.site is :dock(dock) { dock.work } else { 0 }
+  spent = place.drive + wait_at(place, @now + place.drive) + work
+  Truck {
+    now: @now + spent,
+    shift: @shift + spent,
+    driving: @driving + place.drive,
+    driving_since_break: @driving_since_break + place.drive,
+    stop_count: @stop_count,
+  }
+}
+
+pub spec fn Truck.parked(self, stay: Int, limits: Limits) -> Truck {
+  is_rest = stay >= limits.rest_length
+  Truck {
+    now: @now + stay,
+    shift: if is_rest or @shift <= 0 { 0 } else { @shift + stay },
+    driving: if is_rest { 0 } else { @driving },
+    driving_since_break: if stay >= limits.break_length { 0 } else { @driving_since_break },
+    stop_count: @stop_count + if stay > 0 { 1 } else { 0 },
+  }
+}
+
+pub spec fn Truck.can_visit(self, place: Place, stay: Int, limits: Limits) -> Bool {
+  arrives = @now + place.drive
+  is_in_reach = place.drive == 0
+    or (@driving + place.drive <= limits.driving
+      and @driving_since_break + place.drive <= limits.driving_between_breaks
+      and @shift + place.drive <= limits.shift)
+  is_in_reach and match place.site {
+    :lot(full) => stay == 0 or not daily.is_within(full, arrives.floor_mod(day))
+    :dock(dock) => stay == 0
+      and if dock.max_wait is some(longest) { wait_at(place, arrives) <= longest } else { true }
+  }
+}
+
+// The truck once it has been to the first `stays.size` places, and parked at each for that long.
+pub spec fn truck_after(trip: Trip, stays: [Int]) -> Truck {
+  claim if stays.size <= trip.route.size { result.stop_count == stays.count(stay => stay > 0) }
+
+  last = stays.size - 1
+  if not 0 <= last < trip.route.size {
+    return truck_at(Progress { now: trip.departs, duty: trip.duty }, 0)
+  }
+
+  truck_after(trip, stays[..last]).served(trip.route[last]).parked(stays[last], trip.limits)
+}
+
+// Those moves break no rule.
+pub spec fn is_allowed(trip: Trip, stays: [Int]) -> Bool {
+  last = stays.size - 1
+  if last < 0 { return true }
+  last < trip.route.size
+    and is_allowed(trip, stays[..last])
+    and truck_after(trip, stays[..last]).can_visit(trip.route[last], stays[last], trip.limits)
+}
+
+// A visit is one move.
+pub proof fn visit_is_move(place: Place, visit: Visit, stop_count: Int, limits: Limits) {
+  require safety.serves(place, visit)
+
+  spec truck = truck_at(visit.from, stop_count)
+  claim truck.served(place).now == safety.arrives(visit) + visit.waiting + visit.working
+  claim truck.can_visit(place, visit.resting, limits)
+    == (clock_proof.clock_allows(visit, limits) and safety.stops_lawfully(place, visit))
+
+  // Both waits end as the dock first opens, so neither is the shorter.
+  if place.site is :dock(dock) {
+    arrives = safety.arrives(visit)
+    wait = wait_at(place, arrives)
+    prove daily.is_within(dock.open, arrives % day + visit.waiting)
+    prove daily.is_within(dock.open, arrives + wait)
+    prove wait == visit.waiting
+  }
+}
+
+proof fn moves_follow(trip: Trip, visits: [Visit], stays: [Int], count: Int) {
+  require keeps_clock(trip, visits), stays.size == visits.size, 0 <= count <= visits.size
+  require every at in 0..visits.size { visits[at].resting == stays[at] }
+
+  spec truck = truck_after(trip, stays[..count])
+  claim count == visits.size or truck == truck_at(visits[count].from, truck.stop_count)
+  claim is_allowed(trip, stays[..count]) == every at in 0..count {
+    clock_proof.clock_allows(visits[at], trip.limits)
+      and safety.stops_lawfully(trip.route[at], visits[at])
+  }
+
+  if count > 0 {
+    last = count - 1
+    moves_follow(trip, visits, stays, last)
+    prove stays[..count][..last] == stays[..last]
+    visit_is_move(
+      trip.route[last],
+      visits[last],
+      truck_after(trip, stays[..last]).stop_count,
+      trip.limits,
+    )
+  }
+}
+
+// When the truck gets to the last of those places.
+pub spec fn arrival_after(trip: Trip, stays: [Int]) -> Int {
+  require 0 < stays.size <= trip.route.size
+
+  truck_after(trip, stays[..stays.size - 1]).now + trip.route[stays.size - 1].drive
+}
+
+// An itinerary is valid exactly when its moves are allowed, and it arrives when they do.
+pub proof fn moves_decide(trip: Trip, visits: [Visit], stays: [Int]) {
+  require keeps_clock(trip, visits), stays.size == visits.size
+  require every at in 0..visits.size { visits[at].resting == stays[at] }
+  claim safety.is_valid(trip, visits) == is_allowed(trip, stays)
+  claim safety.arrives(visits[visits.size - 1]) == arrival_after(trip, stays)
+  claim visits.count(visit => visit.resting > 0) == stays.count(stay => stay > 0)
+
+  clock_proof.clock_decides(trip, visits)
+  moves_follow(trip, visits, stays, visits.size)
+  moves_follow(trip, visits, stays, visits.size - 1)
+}
