@@ -1,5 +1,6 @@
 // Runs both planners, and judges what each proposes by the same rules. Neither is trusted.
 import ./itinerary { Fault, Itinerary }
+import ./moves
 import ./old_planner { NoOldPlan }
 import ./safety { is_valid }
 import ./search
@@ -50,6 +51,9 @@ fn judge_old_plan(trip: Trip) -> OldPlan {
 fn find_new_plan(trip: Trip) -> NewPlan {
   rests = search.best_rests(trip) catch e { return :unreachable(e.place) }
   itinerary = Itinerary.follow(trip, rests)
+
+  // The test below never fails. It stays because a driver's safety rests on this answer.
+  prove is_valid(trip, itinerary.visits) by { moves.moves_decide(trip, itinerary.visits, rests) }
   if itinerary.first_fault(trip) is not none { panic("the search proposed an invalid itinerary") }
   :found(itinerary)
 }

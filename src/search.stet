@@ -4,13 +4,18 @@
 // each lot a truck may pass, or park for any number of minutes. Hours are the same every day, so
 // one truck beats another if it leaves at the same minute of the day, no later, and with no more on
 // any clock. A truck that's merely earlier beats nothing, since it may find the next lot full.
+part search_proof
+
 import ./daily { Stay, day }
 import ./duty { Limits }
 import ./itinerary { Progress, Visit }
-import ./trip { Place, Trip }
+import ./moves { Truck, is_allowed, truck_after, truck_at }
+import ./safety
+import ./trip { Trip }
 
 // Candidates share the stops that they have in common.
-data Stop { place: Size, minutes: Stay, earlier: Frozen<Stop>? }
+type Stop { place: Size, minutes: Stay, earlier: Frozen<Stop>? }
+  claim if @earlier is some(stop) { stop.place < @place }
 
 data Candidate { progress: Progress, stop_count: Int, last_stop: Frozen<Stop>? }
 
@@ -35,6 +40,14 @@ fn Frontier.beats(self, candidate: Candidate) -> Bool {
 }
 
 fn Frontier.add(edit self, take candidate: Candidate) {
+  claim every trip: Trip {
+    every count: Int {
+      if (old self).is_real(trip, count) and candidate.is_real(trip, count) {
+        @is_real(trip, count)
+      }
+    }
+  }
+
   edit rivals = @by_minute[candidate.progress.now % day]
   rivals.retain(rival => not candidate.beats(rival))
   rivals.push(candidate)
@@ -53,22 +66,40 @@ fn Frontier.add_stays(
   at: Size,
   shortest: Stay,
   end: Stay,
-  limits: Limits,
+  trip: Trip,
 ) {
+  proved require arrival.is_real(trip, at) and arrival.can_park(trip, at) and shortest > 0
+  proved require @is_real(trip, at + 1)
+  claim @is_real(trip, at + 1)
+
   for minutes in shortest..end {
-    progress = Visit { ..arrival.visit, resting: minutes }.end(limits)
+    invariant @is_real(trip, at + 1)
+
+    visit = Visit { ..arrival.visit, resting: minutes }
+    progress = visit.end(trip.limits)
     candidate = Candidate { progress, stop_count: arrival.stop_count + 1, last_stop: none }
     if @beats(candidate) { return }
-    stop = Stop { place: at, minutes, earlier: arrival.last_stop }
-    @add(Candidate { ..candidate, last_stop: Frozen.of(stop) })
+    stop = Frozen.of(Stop { place: at, minutes, earlier: arrival.last_stop })
+    proof moves.visit_is_move(trip.route[at], visit, arrival.stop_count, trip.limits)
+    proof leaving_is_real(trip, at, arrival, minutes, stop)
+    @add(Candidate { ..candidate, last_stop: stop })
   }
 }
 
-fn Frontier.drive_to(self, place: Place, limits: Limits) -> List<Arrival> {
+fn Frontier.drive_to(self, at: Size, trip: Trip) -> List<Arrival> {
+  proved require at < trip.route.size and @is_real(trip, at)
+  claim every arrival in result { arrival.is_real(trip, at) }
+
+  (place, limits) = (trip.route[at], trip.limits)
   var arrivals = List<Arrival>()
   for candidates in @by_minute {
+    invariant every arrival in arrivals { arrival.is_real(trip, at) }
+
     for Candidate { progress, stop_count, last_stop } in candidates {
+      invariant every arrival in arrivals { arrival.is_real(trip, at) }
+
       visit = Visit(place, progress, 0)
+      proof moves.visit_is_move(place, visit, stop_count, limits)
       if visit.fault(place, limits) is none {
         arrivals.push(Arrival { visit, stop_count, last_stop })
       }
@@ -78,27 +109,38 @@ fn Frontier.drive_to(self, place: Place, limits: Limits) -> List<Arrival> {
   arrivals
 }
 
+fn Arrival.has_room(self, at: Size, trip: Trip) -> Bool {
+  claim if @is_real(trip, at) { result == @can_park(trip, at) }
+
+  Visit { ..@visit, resting: 1 }.fault(trip.route[at], trip.limits) is none
+}
+
 // Every worthwhile way to leave the place at position `at`.
-fn departures(arrivals: [Arrival], at: Size, place: Place, limits: Limits) -> Frontier {
-  var parking =
-    arrivals.filter(arrival => Visit { ..arrival.visit, resting: 1 }.fault(place, limits) is none)
+fn departures(arrivals: [Arrival], at: Size, trip: Trip) -> Frontier {
+  proved require at < trip.route.size and every arrival in arrivals { arrival.is_real(trip, at) }
+  claim result.is_real(trip, at + 1)
+
+  var parking = arrivals.filter(arrival => arrival.has_room(at, trip))
   parking.sort_by_int(arrival => arrival.visit.arrives())
 
   // The order only matters for speed. The first to arrive is the first to be rested, and for a
   // shorter stop, a later arrival tends to have used less of its shift.
   var frontier = Frontier()
-  Limits { break_length, rest_length, .. } = limits
+  Limits { break_length, rest_length, .. } = trip.limits
   for arrival in parking {
-    frontier.add_stays(arrival, at, rest_length, rest_length + day, limits)
+    frontier.add_stays(arrival, at, rest_length, rest_length + day, trip)
   }
 
   for arrival in reverse parking {
-    frontier.add_stays(arrival, at, break_length, rest_length, limits)
-    frontier.add_stays(arrival, at, 1, break_length, limits)
+    frontier.add_stays(arrival, at, break_length, rest_length, trip)
+    frontier.add_stays(arrival, at, 1, break_length, trip)
   }
 
-  for Arrival { visit, stop_count, last_stop } in arrivals {
-    frontier.offer(Candidate { progress: visit.end(limits), stop_count, last_stop })
+  for arrival in arrivals {
+    Arrival { visit, stop_count, last_stop } = arrival
+    proof moves.visit_is_move(trip.route[at], visit, stop_count, trip.limits)
+    proof leaving_is_real(trip, at, arrival, 0, last_stop)
+    frontier.offer(Candidate { progress: visit.end(trip.limits), stop_count, last_stop })
   }
 
   frontier
@@ -109,21 +151,39 @@ pub data Unreachable { place: Size }
 
 // How long to park at each place on the route.
 pub fn best_rests(trip: Trip) -> List<Stay> {
-  claim if succeeds { result.size == trip.route.size }
+  claim if succeeds { result.size == trip.route.size and is_allowed(trip, result) }
 
   var frontier = Frontier(), arrivals = List<Arrival>()
   progress = Progress { now: trip.departs, duty: trip.duty }
   frontier.add(Candidate { progress, stop_count: 0, last_stop: none })
-  for at, place in trip.route {
-    arrivals = frontier.drive_to(place, trip.limits)
+  for at in 0..trip.route.size {
+    invariant frontier.is_real(trip, at)
+    invariant every arrival in arrivals { arrival.is_real(trip, at - 1) }
+
+    arrivals = frontier.drive_to(at, trip)
     if arrivals.is_empty() { fail Unreachable { place: at } }
-    frontier = departures(arrivals, at, place, trip.limits)
+    frontier = departures(arrivals, at, trip)
   }
 
   best = arrivals.min_by(arrival => (arrival.visit.arrives(), arrival.stop_count))
     else panic("the last place was reached")
-  var rests: List<Stay> = List.filled(trip.route.size, 0), next = best.last_stop
+  proof leaving_is_real(trip, trip.route.size - 1, best, 0, best.last_stop)
+  stays_of(best.last_stop, trip.route.size)
+}
+
+fn stays_of(last_stop: Frozen<Stop>?, count: Size) -> List<Stay> {
+  claim result == stays(last_stop, count)
+
+  var rests: List<Stay> = List.filled(count, 0), next = last_stop
   while next is some(stop) {
+    invariant rests.size == count and every place in 0..count {
+      if next is some(ahead) and place <= ahead.place {
+        rests[place] == 0 and stay_at(last_stop, place) == stay_at(next, place)
+      } else {
+        rests[place] == stay_at(last_stop, place)
+      }
+    }
+
     rests[stop.place] = stop.minutes
     next = stop.earlier
   }
