@@ -1,4 +1,6 @@
 // Runs both planners, and judges what each proposes by the same rules. Neither is trusted.
+import ./clock_proof { keeps_clock }
+import ./daily { Stay }
 import ./itinerary { Fault, Itinerary }
 import ./moves
 import ./old_planner { NoOldPlan }
@@ -19,6 +21,9 @@ pub fn compare(trip: Trip) -> Comparison {
   // The new itinerary keeps every rule.
   claim if result.new_plan is :found(itinerary) { is_valid(trip, itinerary.visits) }
 
+  // If any itinerary keeps them there's a new one, and none that keeps them is better.
+  claim is_best(trip, result.new_plan)
+
   // The old one is called valid exactly when it keeps them too.
   claim if result.old_plan is :valid(itinerary) { is_valid(trip, itinerary.visits) }
   claim if result.old_plan is :faulty(itinerary, _, _) { not is_valid(trip, itinerary.visits) }
@@ -31,6 +36,21 @@ pub fn compare(trip: Trip) -> Comparison {
   old_plan = judge_old_plan(trip)
   new_plan = find_new_plan(trip)
   Comparison { old_plan, new_plan: earlier_of(new_plan, old_plan) }
+}
+
+// `keeps_clock` holds for any itinerary that `Itinerary.follow` lays out, whatever its rests.
+spec fn is_best(trip: Trip, plan: NewPlan) -> Bool {
+  every other: Itinerary {
+    if keeps_clock(trip, other.visits) and is_valid(trip, other.visits) {
+      plan is :found(ours) and rank(ours) <= rank(other)
+    }
+  }
+}
+
+// The earlier arrival is the better, and then the one with fewer stops.
+spec fn rank(itinerary: Itinerary) -> (Int, Int) {
+  visits = itinerary.visits
+  (safety.arrives(visits[visits.size - 1]), visits.count(visit => visit.resting > 0))
 }
 
 spec fn is_no_later(ours: Itinerary, theirs: Itinerary) -> Bool {
@@ -49,17 +69,33 @@ fn judge_old_plan(trip: Trip) -> OldPlan {
 }
 
 fn find_new_plan(trip: Trip) -> NewPlan {
+  claim if result is :found(itinerary) { is_valid(trip, itinerary.visits) }
+  claim is_best(trip, result)
+
+  prove every other: Itinerary {
+    if keeps_clock(trip, other.visits) and is_valid(trip, other.visits) {
+      any stays: List<Stay> {
+        stays.size == trip.route.size
+          and moves.is_allowed(trip, stays)
+          and rank(other) == (moves.arrival_after(trip, stays), stays.count(stay => stay > 0))
+      }
+    }
+  } by {
+    moves.moves_decide(trip, other.visits, other.visits.map(visit => visit.resting))
+  }
+
   rests = search.best_rests(trip) catch e { return :unreachable(e.place) }
   itinerary = Itinerary.follow(trip, rests)
+  proof moves.moves_decide(trip, itinerary.visits, rests)
 
   // The test below never fails. It stays because a driver's safety rests on this answer.
-  prove is_valid(trip, itinerary.visits) by { moves.moves_decide(trip, itinerary.visits, rests) }
+  prove is_valid(trip, itinerary.visits)
   if itinerary.first_fault(trip) is not none { panic("the search proposed an invalid itinerary") }
   :found(itinerary)
 }
 
-// The search should never lose to a valid old itinerary, but that's only tested. Taking the earlier
-// of the two is what makes it certain for the driver.
+// The search is proved never to lose to a valid old itinerary. Taking the earlier of the two keeps
+// that promise even if a later search settles for less than the best.
 fn earlier_of(take new_plan: NewPlan, old_plan: OldPlan) -> NewPlan {
   :valid(theirs) = old_plan else return new_plan
   if new_plan is :found(ours) and ours.arrival() <= theirs.arrival() { return new_plan }

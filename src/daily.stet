@@ -11,7 +11,9 @@ pub type MinuteOfDay = Int where 0 <= it < day
 pub type Minutes = Int where 0 <= it < 10_000 * 60
 
 // How long a truck stays parked, which may be up to a day more than the longest rest.
-pub type Stay = Int where 0 <= it < 10_000 * 60 + day
+pub type Stay = Int where 0 <= it < stay_limit
+
+pub const stay_limit = 10_000 * 60 + day
 
 // Reads "H:MM", as in "0:30" or "11:00".
 fn read_minutes(text: Str) -> Minutes? {

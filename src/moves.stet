@@ -73,6 +73,20 @@ pub spec fn Truck.can_visit(self, place: Place, stay: Int, limits: Limits) -> Bo
   }
 }
 
+// It leaves at the same minute of the day, no later, and with no more on any clock.
+pub spec fn Truck.beats(self, other: Truck) -> Bool {
+  @minute() == other.minute()
+    and @shift <= other.shift
+    and @driving <= other.driving
+    and @driving_since_break <= other.driving_since_break
+    and (@now < other.now or (@now == other.now and @stop_count <= other.stop_count))
+}
+
+// The truck if it stays parked for longer, and gets no break or rest by that.
+pub spec fn Truck.lingering(self, minutes: Int) -> Truck {
+  Truck { ..self, now: @now + minutes, shift: if @shift <= 0 { 0 } else { @shift + minutes } }
+}
+
 // The truck once it has been to the first `stays.size` places, and parked at each for that long.
 pub spec fn truck_after(trip: Trip, stays: [Int]) -> Truck {
   claim if stays.size <= trip.route.size { result.stop_count == stays.count(stay => stay > 0) }
@@ -155,4 +169,33 @@ pub proof fn moves_decide(trip: Trip, visits: [Visit], stays: [Int]) {
   clock_proof.clock_decides(trip, visits)
   moves_follow(trip, visits, stays, visits.size)
   moves_follow(trip, visits, stays, visits.size - 1)
+}
+
+// These stays arrive first, or at the same time and with no more stops.
+pub spec fn is_as_good(trip: Trip, ours: [Int], theirs: [Int]) -> Bool {
+  require ours.size == trip.route.size, theirs.size == trip.route.size
+
+  arrival_after(trip, ours) < arrival_after(trip, theirs)
+    or (arrival_after(trip, ours) == arrival_after(trip, theirs)
+      and ours.count(stay => stay > 0) <= theirs.count(stay => stay > 0))
+}
+
+// A truck that beats another can make any move that the other can, and then still beats it.
+pub proof fn winner_can_follow(
+  winner: Truck,
+  loser: Truck,
+  place: Place,
+  stay: Int,
+  limits: Limits,
+) {
+  require winner.beats(loser), stay >= 0, loser.can_visit(place, stay, limits)
+  claim winner.can_visit(place, stay, limits)
+  claim winner.served(place).parked(stay, limits).beats(loser.served(place).parked(stay, limits))
+}
+
+pub proof fn start_is_allowed(trip: Trip, stays: [Int], count: Int) {
+  require 0 <= count <= stays.size, is_allowed(trip, stays)
+  claim is_allowed(trip, stays[..count])
+
+  if count < stays.size { start_is_allowed(trip, stays[..stays.size - 1], count) }
 }

@@ -23,6 +23,8 @@ data Candidate { progress: Progress, stop_count: Int, last_stop: Frozen<Stop>? }
 data Arrival { visit: Visit, stop_count: Int, last_stop: Frozen<Stop>? }
 
 fn Candidate.beats(self, other: Candidate) -> Bool {
+  claim if @truck().minute() == other.truck().minute() { result == @truck().beats(other.truck()) }
+
   (ours, theirs) = (@progress.duty, other.progress.duty)
   ours.shift <= theirs.shift
     and ours.driving <= theirs.driving
@@ -32,14 +34,23 @@ fn Candidate.beats(self, other: Candidate) -> Bool {
 
 // The candidates that nothing beats, by the minute of the day at which they leave.
 type Frontier { by_minute: List<List<Candidate>> }
+  claim @by_minute.size == day and every minute in 0..day {
+    every candidate in @by_minute[minute] { candidate.progress.now % day == minute }
+  }
 
 fn Frontier.new() -> Frontier { Frontier { by_minute: List.filled(day, List<Candidate>()) } }
 
 fn Frontier.beats(self, candidate: Candidate) -> Bool {
+  claim result == @covers(candidate.truck())
+
   @by_minute[candidate.progress.now % day].any(rival => rival.beats(candidate))
 }
 
 fn Frontier.add(edit self, take candidate: Candidate) {
+  claim every truck: Truck {
+    @covers(truck) == ((old self).covers(truck) or candidate.truck().beats(truck))
+  }
+
   claim every trip: Trip {
     every count: Int {
       if (old self).is_real(trip, count) and candidate.is_real(trip, count) {
@@ -54,6 +65,8 @@ fn Frontier.add(edit self, take candidate: Candidate) {
 }
 
 fn Frontier.offer(edit self, take candidate: Candidate) {
+  claim @covers(candidate.truck()) and @includes(old self)
+
   if not @beats(candidate) { @add(candidate) }
 }
 
@@ -72,15 +85,33 @@ fn Frontier.add_stays(
   proved require @is_real(trip, at + 1)
   claim @is_real(trip, at + 1)
 
+  spec truck = arrival.truck().served(trip.route[at])
+  proved require @allows_lingering() and are_alike(shortest, end, trip.limits)
+  proved require @covers(truck.parked(end, trip.limits))
+    or (shortest >= trip.limits.rest_length and end == shortest + day)
+  claim @allows_lingering() and @includes(old self)
+  claim every stay in shortest..=end { @covers(truck.parked(stay, trip.limits)) }
+
   for minutes in shortest..end {
-    invariant @is_real(trip, at + 1)
+    invariant @is_real(trip, at + 1) and @includes(old self)
+    invariant every stay in shortest..minutes { @covers(truck.parked(stay, trip.limits)) }
+    invariant every other: Truck {
+      if @covers(other) {
+        @covers(other.lingering(1)) or truck.parked(minutes, trip.limits).beats(other.lingering(1))
+      }
+    }
 
     visit = Visit { ..arrival.visit, resting: minutes }
     progress = visit.end(trip.limits)
     candidate = Candidate { progress, stop_count: arrival.stop_count + 1, last_stop: none }
-    if @beats(candidate) { return }
-    stop = Frozen.of(Stop { place: at, minutes, earlier: arrival.last_stop })
     proof moves.visit_is_move(trip.route[at], visit, arrival.stop_count, trip.limits)
+    prove candidate.truck() == truck.parked(minutes, trip.limits)
+    if @beats(candidate) {
+      proof longer_stays_are_covered(self, truck, minutes, end, trip.limits)
+      return
+    }
+
+    stop = Frozen.of(Stop { place: at, minutes, earlier: arrival.last_stop })
     proof leaving_is_real(trip, at, arrival, minutes, stop)
     @add(Candidate { ..candidate, last_stop: stop })
   }
@@ -89,14 +120,23 @@ fn Frontier.add_stays(
 fn Frontier.drive_to(self, at: Size, trip: Trip) -> List<Arrival> {
   proved require at < trip.route.size and @is_real(trip, at)
   claim every arrival in result { arrival.is_real(trip, at) }
+  claim @is_kept_in(result, trip, at)
 
   (place, limits) = (trip.route[at], trip.limits)
   var arrivals = List<Arrival>()
-  for candidates in @by_minute {
+  for minute, candidates in @by_minute {
     invariant every arrival in arrivals { arrival.is_real(trip, at) }
+    invariant every earlier in @by_minute[..minute] {
+      every done in earlier { is_kept(done, arrivals, trip, at) }
+    }
 
-    for Candidate { progress, stop_count, last_stop } in candidates {
+    for index, Candidate { progress, stop_count, last_stop } in candidates {
       invariant every arrival in arrivals { arrival.is_real(trip, at) }
+      invariant every earlier in @by_minute[..minute] {
+        every done in earlier { is_kept(done, arrivals, trip, at) }
+      }
+
+      invariant every done in candidates[..index] { is_kept(done, arrivals, trip, at) }
 
       visit = Visit(place, progress, 0)
       proof moves.visit_is_move(place, visit, stop_count, limits)
@@ -119,6 +159,7 @@ fn Arrival.has_room(self, at: Size, trip: Trip) -> Bool {
 fn departures(arrivals: [Arrival], at: Size, trip: Trip) -> Frontier {
   proved require at < trip.route.size and every arrival in arrivals { arrival.is_real(trip, at) }
   claim result.is_real(trip, at + 1)
+  claim every arrival in arrivals { result.covers_moves(arrival, trip, at) }
 
   var parking = arrivals.filter(arrival => arrival.has_room(at, trip))
   parking.sort_by_int(arrival => arrival.visit.arrives())
@@ -127,20 +168,44 @@ fn departures(arrivals: [Arrival], at: Size, trip: Trip) -> Frontier {
   // shorter stop, a later arrival tends to have used less of its shift.
   var frontier = Frontier()
   Limits { break_length, rest_length, .. } = trip.limits
-  for arrival in parking {
-    frontier.add_stays(arrival, at, rest_length, rest_length + day, trip)
+  prove every arrival in arrivals {
+    if arrival.can_park(trip, at) { parking.has(arrival) }
   }
 
-  for arrival in reverse parking {
+  for index, arrival in parking {
+    invariant frontier.is_real(trip, at + 1) and frontier.allows_lingering()
+    invariant every done in parking[..index] { frontier.covers_stays(done, trip, at, rest_length) }
+
+    frontier.add_stays(arrival, at, rest_length, rest_length + day, trip)
+    proof longer_stays_are_covered(
+      frontier,
+      arrival.truck().served(trip.route[at]),
+      rest_length,
+      daily.stay_limit,
+      trip.limits,
+    )
+  }
+
+  for index, arrival in reverse parking {
+    invariant frontier.is_real(trip, at + 1) and frontier.allows_lingering()
+    invariant every done in parking { frontier.covers_stays(done, trip, at, rest_length) }
+    invariant every done in parking[index..] { frontier.covers_stays(done, trip, at, 1) }
+
     frontier.add_stays(arrival, at, break_length, rest_length, trip)
     frontier.add_stays(arrival, at, 1, break_length, trip)
   }
 
-  for arrival in arrivals {
+  for index, arrival in arrivals {
+    invariant frontier.is_real(trip, at + 1)
+    invariant every done in parking { frontier.covers_stays(done, trip, at, 1) }
+    invariant every done in arrivals[..index] { frontier.covers(done.after_stay(trip, at, 0)) }
+
     Arrival { visit, stop_count, last_stop } = arrival
     proof moves.visit_is_move(trip.route[at], visit, stop_count, trip.limits)
     proof leaving_is_real(trip, at, arrival, 0, last_stop)
-    frontier.offer(Candidate { progress: visit.end(trip.limits), stop_count, last_stop })
+    candidate = Candidate { progress: visit.end(trip.limits), stop_count, last_stop }
+    prove candidate.truck() == arrival.after_stay(trip, at, 0)
+    frontier.offer(candidate)
   }
 
   frontier
@@ -153,16 +218,33 @@ pub data Unreachable { place: Size }
 pub fn best_rests(trip: Trip) -> List<Stay> {
   claim if succeeds { result.size == trip.route.size and is_allowed(trip, result) }
 
+  // If any stays are allowed, it finds some that arrive no later, and with no more stops in a tie.
+  claim every other: List<Stay> {
+    if other.size == trip.route.size and is_allowed(trip, other) {
+      succeeds and moves.is_as_good(trip, result, other)
+    }
+  }
+
+  // If it fails, no stays get as far as the place that it names.
+  claim if fails Unreachable { place } { place < trip.route.size and is_dead_end(trip, place) }
+
   var frontier = Frontier(), arrivals = List<Arrival>()
   progress = Progress { now: trip.departs, duty: trip.duty }
   frontier.add(Candidate { progress, stop_count: 0, last_stop: none })
   for at in 0..trip.route.size {
-    invariant frontier.is_real(trip, at)
+    invariant frontier.is_real(trip, at) and frontier.is_complete(trip, at)
     invariant every arrival in arrivals { arrival.is_real(trip, at - 1) }
+    invariant at == 0 or are_complete(arrivals, trip, at - 1)
 
     arrivals = frontier.drive_to(at, trip)
-    if arrivals.is_empty() { fail Unreachable { place: at } }
+    proof arrivals_are_complete(frontier, arrivals, trip, at)
+    if arrivals.is_empty() {
+      proof dead_end_is_final(trip, at)
+      fail Unreachable { place: at }
+    }
+
     frontier = departures(arrivals, at, trip)
+    proof departures_are_complete(arrivals, frontier, trip, at)
   }
 
   best = arrivals.min_by(arrival => (arrival.visit.arrives(), arrival.stop_count))

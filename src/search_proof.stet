@@ -76,3 +76,136 @@ proof fn leaving_is_real(
   prove stays(last_stop, at + 1)[..at] == stays(arrival.last_stop, at)
   prove stays(last_stop, at + 1)[at] == stay
 }
+
+// Some candidate beats this truck, so nothing is lost by leaving it out.
+spec fn Frontier.covers(self, truck: Truck) -> Bool {
+  any candidate in @by_minute[truck.minute()] { candidate.truck().beats(truck) }
+}
+
+spec fn Frontier.includes(self, other: Frontier) -> Bool {
+  every truck: Truck {
+    if other.covers(truck) { @covers(truck) }
+  }
+}
+
+// Whatever is covered would still be if it stayed a minute longer.
+spec fn Frontier.allows_lingering(self) -> Bool {
+  every truck: Truck {
+    if @covers(truck) { @covers(truck.lingering(1)) }
+  }
+}
+
+// It covers every stay by this arrival that's at least as long as `shortest`.
+spec fn Frontier.covers_stays(self, arrival: Arrival, trip: Trip, at: Int, shortest: Int) -> Bool {
+  0 <= at < trip.route.size and every stay: Stay {
+    if stay >= shortest { @covers(arrival.after_stay(trip, at, stay)) }
+  }
+}
+
+// The stays in shortest..end are all rests, all breaks or all too short to be either.
+spec fn are_alike(shortest: Int, end: Int, limits: Limits) -> Bool {
+  0 < shortest <= end
+    and not shortest < limits.break_length < end
+    and not shortest < limits.rest_length < end
+}
+
+proof fn longer_stays_are_covered(
+  frontier: Frontier,
+  truck: Truck,
+  shortest: Int,
+  end: Int,
+  limits: Limits,
+) {
+  require frontier.allows_lingering(), frontier.covers(truck.parked(shortest, limits))
+  require are_alike(shortest, end, limits)
+  claim every stay in shortest..end { frontier.covers(truck.parked(stay, limits)) }
+  decreases end - shortest
+
+  if shortest + 1 < end {
+    prove truck.parked(shortest + 1, limits) == truck.parked(shortest, limits).lingering(1)
+    longer_stays_are_covered(frontier, truck, shortest + 1, end, limits)
+  }
+}
+
+// If this candidate can get to the place, it's among the arrivals.
+spec fn is_kept(candidate: Candidate, arrivals: [Arrival], trip: Trip, at: Int) -> Bool {
+  0 <= at < trip.route.size
+    and if candidate.truck().can_visit(trip.route[at], 0, trip.limits) {
+      any arrival in arrivals { arrival.truck() == candidate.truck() }
+    } else {
+      true
+    }
+}
+
+spec fn Frontier.is_kept_in(self, arrivals: [Arrival], trip: Trip, at: Int) -> Bool {
+  every candidates in @by_minute {
+    every candidate in candidates { is_kept(candidate, arrivals, trip, at) }
+  }
+}
+
+// It covers passing the place, and every stay there if the truck may park.
+spec fn Frontier.covers_moves(self, arrival: Arrival, trip: Trip, at: Int) -> Bool {
+  0 <= at < trip.route.size
+    and @covers(arrival.after_stay(trip, at, 0))
+    and (not arrival.can_park(trip, at) or @covers_stays(arrival, trip, at, 1))
+}
+
+// It covers every allowed way through the first `count` places.
+spec fn Frontier.is_complete(self, trip: Trip, count: Int) -> Bool {
+  every other: List<Stay> {
+    if other.size == count and is_allowed(trip, other) { @covers(truck_after(trip, other)) }
+  }
+}
+
+// For every allowed way through place `at`, one of these arrivals there is as good.
+spec fn are_complete(arrivals: [Arrival], trip: Trip, at: Int) -> Bool {
+  at >= 0 and every other: List<Stay> {
+    if other.size == at + 1 and is_allowed(trip, other) {
+      any arrival in arrivals { arrival.truck().beats(truck_after(trip, other[..at])) }
+    }
+  }
+}
+
+spec fn is_dead_end(trip: Trip, at: Int) -> Bool {
+  every other: List<Stay> { other.size != at + 1 or not is_allowed(trip, other) }
+}
+
+proof fn arrivals_are_complete(frontier: Frontier, arrivals: [Arrival], trip: Trip, at: Int) {
+  require 0 <= at < trip.route.size
+  require frontier.is_complete(trip, at), frontier.is_kept_in(arrivals, trip, at)
+  claim are_complete(arrivals, trip, at)
+}
+
+proof fn departures_are_complete(arrivals: [Arrival], frontier: Frontier, trip: Trip, at: Int) {
+  require 0 <= at < trip.route.size, are_complete(arrivals, trip, at)
+  require every arrival in arrivals { frontier.covers_moves(arrival, trip, at) }
+  claim frontier.is_complete(trip, at + 1)
+
+  prove every other: List<Stay> {
+    if other.size == at + 1 and is_allowed(trip, other) {
+      frontier.covers(truck_after(trip, other))
+    }
+  } by {
+    (truck, stay) = (truck_after(trip, other[..at]), other[at])
+    prove any arrival in arrivals { arrival.truck().beats(truck) }
+    if arrivals.first_where(arrival => arrival.truck().beats(truck)) is some(arrival) {
+      moves.winner_can_follow(arrival.truck(), truck, trip.route[at], stay, trip.limits)
+      prove stay == 0 or arrival.can_park(trip, at)
+      prove frontier.covers(arrival.after_stay(trip, at, stay))
+      prove arrival.after_stay(trip, at, stay).beats(truck_after(trip, other))
+    }
+  }
+}
+
+proof fn dead_end_is_final(trip: Trip, at: Int) {
+  require 0 <= at < trip.route.size, is_dead_end(trip, at)
+  claim is_dead_end(trip, trip.route.size - 1)
+
+  prove every other: List<Stay> {
+    if other.size == trip.route.size and is_allowed(trip, other) {
+      is_allowed(trip, other[..at + 1])
+    }
+  } by {
+    moves.start_is_allowed(trip, other, at + 1)
+  }
+}
