@@ -56,11 +56,7 @@ fn read_trip(options: Options) -> Trip {
   }
 
   var notes = LotNotes()
-  for at, file in options.notes {
-    invariant every done in options.notes[..at] {
-      any read_notes(read) returned _ { read == done }
-    }
-
+  for file in options.notes {
     invariant every key: Text {
       every period: Period { notes.lists(key, period) == was_noted(key, period) }
     }

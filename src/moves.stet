@@ -141,7 +141,6 @@ proof fn moves_follow(trip: Trip, visits: [Visit], stays: [Int], count: Int) {
   if count > 0 {
     last = count - 1
     moves_follow(trip, visits, stays, last)
-    prove stays[..count][..last] == stays[..last]
     visit_is_move(
       trip.route[last],
       visits[last],

@@ -4,6 +4,9 @@
 // each lot a truck may pass, or park for any number of minutes. Hours are the same every day, so
 // one truck beats another if it leaves at the same minute of the day, no later, and with no more on
 // any clock. A truck that's merely earlier beats nothing, since it may find the next lot full.
+//
+// The proof keeps two facts. Each candidate is real: its stops do lead there without a fault. And
+// the candidates are complete: for any allowed way of getting this far, one of them beats it.
 part search_proof
 
 import ./daily { Stay, day }
@@ -95,6 +98,8 @@ fn Frontier.add_stays(
   for minutes in shortest..end {
     invariant @is_real(trip, at + 1) and @includes(old self)
     invariant every stay in shortest..minutes { @covers(truck.parked(stay, trip.limits)) }
+
+    // Only the stay that was added last can't yet linger, and this one makes up for that.
     invariant every other: Truck {
       if @covers(other) {
         @covers(other.lingering(1)) or truck.parked(minutes, trip.limits).beats(other.lingering(1))
@@ -104,7 +109,6 @@ fn Frontier.add_stays(
     visit = Visit { ..arrival.visit, resting: minutes }
     progress = visit.end(trip.limits)
     candidate = Candidate { progress, stop_count: arrival.stop_count + 1, last_stop: none }
-    proof moves.visit_is_move(trip.route[at], visit, arrival.stop_count, trip.limits)
     prove candidate.truck() == truck.parked(minutes, trip.limits)
     if @beats(candidate) {
       proof longer_stays_are_covered(self, truck, minutes, end, trip.limits)
@@ -125,11 +129,6 @@ fn Frontier.drive_to(self, at: Size, trip: Trip) -> List<Arrival> {
   (place, limits) = (trip.route[at], trip.limits)
   var arrivals = List<Arrival>()
   for minute, candidates in @by_minute {
-    invariant every arrival in arrivals { arrival.is_real(trip, at) }
-    invariant every earlier in @by_minute[..minute] {
-      every done in earlier { is_kept(done, arrivals, trip, at) }
-    }
-
     for index, Candidate { progress, stop_count, last_stop } in candidates {
       invariant every arrival in arrivals { arrival.is_real(trip, at) }
       invariant every earlier in @by_minute[..minute] {
@@ -164,8 +163,9 @@ fn departures(arrivals: [Arrival], at: Size, trip: Trip) -> Frontier {
   var parking = arrivals.filter(arrival => arrival.has_room(at, trip))
   parking.sort_by_int(arrival => arrival.visit.arrives())
 
-  // The order only matters for speed. The first to arrive is the first to be rested, and for a
-  // shorter stop, a later arrival tends to have used less of its shift.
+  // Longer kinds of stop go first, so that a truck that lingers into one is already covered. The
+  // order of arrivals only matters for speed. The first to arrive is the first to be rested, and
+  // for a shorter stop, a later arrival tends to have used less of its shift.
   var frontier = Frontier()
   Limits { break_length, rest_length, .. } = trip.limits
   prove every arrival in arrivals {

@@ -74,7 +74,6 @@ proof fn leaving_is_real(
   claim leads_to(trip, at + 1, last_stop, arrival.after_stay(trip, at, stay))
 
   prove stays(last_stop, at + 1)[..at] == stays(arrival.last_stop, at)
-  prove stays(last_stop, at + 1)[at] == stay
 }
 
 // Some candidate beats this truck, so nothing is lost by leaving it out.
@@ -122,7 +121,6 @@ proof fn longer_stays_are_covered(
   decreases end - shortest
 
   if shortest + 1 < end {
-    prove truck.parked(shortest + 1, limits) == truck.parked(shortest, limits).lingering(1)
     longer_stays_are_covered(frontier, truck, shortest + 1, end, limits)
   }
 }
@@ -187,12 +185,9 @@ proof fn departures_are_complete(arrivals: [Arrival], frontier: Frontier, trip: 
     }
   } by {
     (truck, stay) = (truck_after(trip, other[..at]), other[at])
-    prove any arrival in arrivals { arrival.truck().beats(truck) }
     if arrivals.first_where(arrival => arrival.truck().beats(truck)) is some(arrival) {
       moves.winner_can_follow(arrival.truck(), truck, trip.route[at], stay, trip.limits)
-      prove stay == 0 or arrival.can_park(trip, at)
       prove frontier.covers(arrival.after_stay(trip, at, stay))
-      prove arrival.after_stay(trip, at, stay).beats(truck_after(trip, other))
     }
   }
 }
