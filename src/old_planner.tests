@@ -40,3 +40,15 @@ test "an answer that doesn't fit the route is refused" {
   OldPlanner.stops.answer_next([OldStop { place: 0, minutes: 30 }, OldStop { place, minutes }])
   expect old_rests(trip_at("06:00", [lot("1:00"), dock("1:00")])) fails :broken(_)
 }
+
+type StrandedAt { place: Int }
+
+StrandedAt is OldPlanner {
+  fn stops(self, _trip: Trip) -> List<OldStop> { fail Stranded { place: @place } }
+}
+
+test "being stranded off the route is refused" {
+  with OldPlanner = StrandedAt { place: each(-1, 2) } {
+    expect old_rests(trip_at("06:00", [dock("1:00")])) fails :broken(_)
+  }
+}

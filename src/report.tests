@@ -19,6 +19,14 @@ test "an old itinerary that isn't valid says why" {
   expect lines.last() == "Only the new plan is valid."
 }
 
+test "an old itinerary that parks at a dock says so" {
+  OldPlanner.stops.answer_next([
+    OldStop { place: 1, minutes: 90 },
+    OldStop { place: 2, minutes: 1 },
+  ])
+  expect printed_lines()[1] == "NOT VALID: it parks at Dock, which is a dock."
+}
+
 type Raises {}
 
 Raises is OldPlanner {
