@@ -1,5 +1,8 @@
 #!/usr/bin/env python3
-"""Audits what the built program prints for 300 trips of ordinary size, timed to the minute."""
+"""Audits what the built program prints for 400 random trips, timed to the minute.
+
+300 are of ordinary size. The rest are shrunk, so that stops and savings are a few minutes long.
+"""
 import random
 
 from audit import DAY, Driver, Limits, Place, Trip, audit
@@ -10,38 +13,40 @@ def random_hours(rng, count):
     return [(start, (start + rng.randint(1, 12 * 60)) % DAY) for start in starts]
 
 
-def random_place(rng, position, is_dock):
-    drive = 0 if rng.random() < 0.1 else rng.randint(1, 5 * 60)
+def random_place(rng, position, is_dock, hour):
+    drive = 0 if rng.random() < 0.1 else rng.randint(1, 5 * hour)
     if not is_dock:
         return Place(f"Lot {position}", drive, random_hours(rng, rng.randint(0, 3)))
     hours = [(0, DAY)] if rng.random() < 0.2 else random_hours(rng, rng.randint(1, 3))
-    work = 0 if rng.random() < 0.1 else rng.randint(1, 3 * 60)
-    max_wait = rng.choice([None, None, rng.randint(0, 2 * 60)])
+    work = 0 if rng.random() < 0.1 else rng.randint(1, 3 * hour)
+    max_wait = rng.choice([None, None, rng.randint(0, 2 * hour)])
     return Place(f"Dock {position}", drive, hours, is_dock, work, max_wait)
 
 
-def random_trip(rng):
+def random_trip(rng, hour):
     last = rng.randint(1, 9)
-    route = [random_place(rng, at, at == last or rng.random() < 0.2) for at in range(1, last + 1)]
+    route = [
+        random_place(rng, at, at == last or rng.random() < 0.2, hour) for at in range(1, last + 1)
+    ]
     limits = Limits(
-        driving=rng.randint(8 * 60, 12 * 60),
-        shift=rng.randint(10 * 60, 15 * 60),
-        driving_between_breaks=rng.randint(4 * 60, 9 * 60),
-        break_length=rng.randint(15, 60),
-        rest_length=rng.randint(8 * 60, 11 * 60),
+        driving=rng.randint(8 * hour, 12 * hour),
+        shift=rng.randint(10 * hour, 15 * hour),
+        driving_between_breaks=rng.randint(4 * hour, 9 * hour),
+        break_length=rng.randint(hour // 4, hour),
+        rest_length=rng.randint(8 * hour, 11 * hour),
     )
     driver = Driver(rng.randrange(DAY))
     if rng.random() < 0.5:
-        since_break, driven, shift = sorted(rng.randint(1, 12 * 60) for _ in range(3))
+        since_break, driven, shift = sorted(rng.randint(1, 12 * hour) for _ in range(3))
         driver = Driver(driver.now, driver.now - shift, driven, since_break)
     return Trip(driver, limits, [Place("Yard", 0, []), *route])
 
 
 printed = ""
-for seed in range(300):
+for seed in range(400):
     rng = random.Random(seed)
     try:
-        printed += audit(random_trip(rng), rng)
+        printed += audit(random_trip(rng, hour=60 if seed < 300 else 4), rng)
     except Exception as error:
         error.add_note(f"The seed was {seed}.")
         raise
