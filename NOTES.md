@@ -21,7 +21,7 @@
 - The truck already has its space at the start, so a plan may leave later than `departs`, whatever the notes say. That time is logged as resting, and doesn't begin a rested driver's shift.
 - Rest that was taken before `departs` doesn't count toward a break or a rest, and stops at two lots never add up to one.
 - A plan may park for less than a break, if that's the best way to time a lot or a dock. Such a stop resets no clock.
-- Only driving can break a limit. Waiting and working may run past the end of a shift.
+- Only driving can break a limit. Waiting and working may run past the end of a shift, so a valid plan's margin can say "past" a limit at a place that's 0:00 away.
 - A truck leaves a dock as soon as the work is done. To allow sleeping there, list a lot 0:00 away from it.
 - Among plans that arrive first, one with the fewest stops is chosen, and leaving late counts as a stop. No cushion is added, so a margin may be 0:00.
 - Lot names match whatever their case, spacing or invisible characters, so "BigOak" is "Big Oak". Lots whose names match share their notes. Notes on lots that aren't on the route, and other columns, are ignored.

@@ -20,7 +20,7 @@ That prints [examples/plans.txt](examples/plans.txt). The old planner parks at a
     Cedar Rest Area  day 1 17:00  0:45 to the limit between breaks  lot fills in 1:00
     Sidney Foods     day 2 09:45  1:15 to the limit between breaks  dock closes in 0:15
 
-It exits with 0 if there's a plan, 1 if the trip can't be made, 2 for bad input and 3 if output was lost. A route of 1,000 places takes about a second.
+It exits with 0 if there's a plan, 1 if the trip can't be made, 2 for bad input and 3 if output was lost, or 141 if a pipe's reader went away. A route of 1,000 places takes about a second.
 
 ## The input
 Lengths are written `H:MM`, up to 9999:59. Hours such as `18:00-05:00` repeat every day, and include their start but not their end. Give every time on the same clock.
@@ -42,11 +42,24 @@ The first file is the trip, like [examples/trip.json](examples/trip.json).
 Any further files are the pooled notes, like [examples/lots.csv](examples/lots.csv), with the columns `lot` and `full`. A lot is full whenever any note says so. One with no notes is taken to have room, and its margin says "no notes on this lot", so check its spelling if you expected some.
 
 ## What's proved, and what's tested
+The proofs cover every run that finishes. That the program finishes, without a panic and in good time, is only tested.
+
 **Proved, for every trip:**
 - An itinerary is called valid exactly when it keeps the supplied driving, shift, break and rest limits, never pulls into a lot that's listed as full, drives the whole route in order, parks at no dock, and starts each dock's work as soon as that's open and within its longest wait. src/safety.stet states these rules without using the duty clock.
+- The new itinerary is valid. It's checked again on every run, before it's printed.
+- If any choice of stops is valid, there's a new itinerary. No valid choice arrives a minute earlier, or arrives at the same time with fewer stops. That covers every stay in whole minutes, up to a day longer than the longest rest that can be asked for.
 - If the old itinerary is valid, there's a new one that arrives no later, and starts the last dock's work no later.
-- The log counts every minute exactly once, and its totals for driving, working, waiting and resting are the itinerary's.
+- Every file of notes on the command line is read. Each lot after the start is taken to be full in just the hours that the notes with a matching name give, from all of those files. Turning a file's text into notes, and deciding which names match, are only tested.
+- The log is in order, and counts every minute exactly once, as what the truck is doing in that minute. Its totals for driving, working, waiting and resting are the itinerary's. The place that an entry names is only tested.
+- Once a trip has been planned, the command exits with 3 if writing the report fails. Otherwise it has written all of the report, and exits with 0 if there's a new plan and 1 if there isn't. What the report says is only tested.
 
-**Checked on every run:** the new itinerary is valid. If the search ever proposed one that wasn't, the program would stop without printing it.
+**Only tested:**
 
-**Only tested:** that the search finds a plan whenever there is one, with the earliest arrival and then the fewest stops. It's compared with a model that tries every stay, on 1,000 random trips. Reading the files, matching notes to lots, the Python planner and the call to it, the order of the log, the margins and the printing are only tested too.
+| What | How |
+|-|-|
+| The printed logs, margins, totals, arrival lines, faults and verdict | test/audit.py works out each line from the rules and the new plan's stops. It checks the built program on 400 random trips and on a route of 2,000 places, with the notes spread over three files |
+| The Python planner, and the call to it | The same audit, which finds the old plan's stops by itself, and examples of a planner that goes wrong |
+| Reading the trip and the notes, and matching names | The same audit, examples of good and bad input, and damaged trip files |
+| That an impossible trip names the first place that can't be reached | Examples |
+
+The search is also compared with a model that tries every stay, in case the proved rules were misstated. That uses 1,000 long trips in steps of two hours, and 1,000 short ones in steps of a minute.
