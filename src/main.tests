@@ -114,3 +114,21 @@ test "notes that are split among files give the same plans as one file" with sce
     expect run_command("trip {parts}") == CommandResult { stdout: example_plans }
   })
 }
+
+test "ditto marks beside two notes can't hide the second" with scenarios {
+  with_tool(() => {
+    write_file(
+      "dittos",
+      """
+        lot,full,noted by
+        Prairie Plaza,20:00-05:00,Ann
+        Platte Fuel,19:00-04:00,"
+        Cedar Rest Area,16:00-05:00,"
+        """,
+    )
+
+    stderr = "sleep-en-route: dittos: a quote on line 3 takes in what may be another note"
+      + " (remove any ditto marks, or keep the quoted cell on one line)\n"
+    expect run_command("trip dittos") == CommandResult { exit_code: 2, stderr }
+  })
+}
