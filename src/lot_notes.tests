@@ -24,3 +24,48 @@ test "a name matches across any spacing, and characters that can't be seen" {
   expect hours(typed_plainly, name) == "18:00-05:00"
   expect hours(typed_oddly, each("Big Oak 2", "Big Oaks", "Oak")) == ""
 }
+
+// What people type in a column that's ignored, with no thought for CSV.
+table Remark | typed: Str {
+  blank      | ""
+  name       | "Ann"
+  ditto      | `"`
+  quoted     | `"tight, dark"`
+  opens      | `"no room`
+  closes     | `under 13'6"`
+}
+
+type RemarkColumn = Int where 0 <= it <= 2
+type Remarks = List<Remark> where it.size <= 4
+
+fn line_with(remark: Str, column: RemarkColumn, lot: Str, full: Str) -> Text {
+  var cells: List<Text> = [lot, full]
+  cells.insert(column, remark)
+  cells.join(",") + "\n"
+}
+
+test "every line gives its note, or the file is refused" (
+  heading: Remark,
+  remarks: Remarks,
+  column: RemarkColumn,
+) {
+  var text = line_with(heading.typed, column, "lot", "full")
+  for at, remark in remarks {
+    text.add(line_with(remark.typed, column, "Lot {at}", "18:00-05:00"))
+  }
+
+  notes = parse(text) catch _ {
+    expect ([heading] + remarks).any(remark => remark is :ditto | :opens | :closes)
+    return
+  }
+
+  expect notes.map(note => note.lot) == List.filled_by(remarks.size, at => "Lot {at}")
+}
+
+test "a spreadsheet's quoted remark may have commas, quotes or several lines" {
+  remark = each(`"tight, dark, loud"`, `"under 13'6"""`, "\"Tight, dark.\nCome early.\"")
+  column = each(0, 1, 2)
+  text =
+    line_with("remark", column, "lot", "full") + line_with(remark, column, "Elm", "18:00-05:00")
+  expect parse(text).map(note => "{note.lot} {note.full}") == ["Elm 18:00-05:00"]
+}
