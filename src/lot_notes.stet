@@ -23,9 +23,31 @@ pub fn lot_key(name: Str) -> Text {
   unicode.name_key(visible)
 }
 
+pub data StrayQuote { line: Size }
+
+pub StrayQuote is Shown {
+  fn text(self) -> Text {
+    "a quote on line {@line} takes in what may be another note"
+      + " (remove any ditto marks, or keep the quoted cell on one line)"
+  }
+}
+
+// CSV reads all that's between two stray quotes, such as ditto marks, as one cell. If that takes in
+// a note, the cell has a line break and a whole row's commas.
+fn refuse_hidden_notes(text: Str) {
+  var rows = csv.reader(text, ',')
+  while rows.next() {
+    if rows.row.any(cell => cell.has('\n') and cell.count(",") >= rows.row.size - 1) {
+      fail StrayQuote { line: rows.line }
+    }
+  }
+}
+
 // The notes in a CSV file.
 pub fn parse(text: Str) -> List<Note> {
-  csv.decode<Note>(text, ',', csv.RecordOptions { trim_cells: true })
+  notes = csv.decode<Note>(text, ',', csv.RecordOptions { trim_cells: true })
+  refuse_hidden_notes(text)
+  notes
 }
 
 // One of these notes says that the lot with this key is full in this period.
