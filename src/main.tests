@@ -132,3 +132,11 @@ test "ditto marks beside two notes can't hide the second" with scenarios {
     expect run_command("trip dittos") == CommandResult { exit_code: 2, stderr }
   })
 }
+
+test "a note counts when a phone has curled the apostrophe in its lot's name" with scenarios {
+  with_tool(() => {
+    write_file("loves", example_trip.replace("Cedar Rest Area", "Love's"))
+    write_file("phone", "lot,full\nLove's,21:00-05:00\nLove\u{2019}s,16:00-05:00\n")
+    expect new_stops("loves phone") == ["Prairie Plaza", "Big Oak"]
+  })
+}
