@@ -1,3 +1,5 @@
+import random
+
 fn hours(notes: LotNotes, lot: Str) -> Text {
   notes.full_hours(lot).map(period => "{period}").join(" ")
 }
@@ -68,4 +70,58 @@ test "a spreadsheet's quoted remark may have commas, quotes or several lines" {
   text =
     line_with("remark", column, "lot", "full") + line_with(remark, column, "Elm", "18:00-05:00")
   expect parse(text).map(note => "{note.lot} {note.full}") == ["Elm 18:00-05:00"]
+}
+
+// Each row has ways of typing one thing that look alike. No two rows do.
+const lookalikes: List<List<Text>> = [
+  ["a", "A", "\u{ff21}"],
+  ["\u{e9}", "e\u{301}", "\u{c9}"],
+  ["fi", "\u{fb01}"],
+  ["1", "\u{ff11}"],
+  ["2"],
+  ["'", "\u{2018}", "\u{2019}", "\u{2bb}", "\u{2bc}", "\u{2032}", "`", "\u{b4}", "\u{ff07}"],
+  [`"`, "\u{201c}", "\u{201d}", "\u{2033}"],
+  ["-", "\u{2010}", "\u{2011}", "\u{2012}", "\u{2013}", "\u{2014}", "\u{2212}"],
+  ["#", "\u{ff03}"],
+  ["...", "\u{2026}"],
+]
+
+const gaps: List<Text> = [
+  "",
+  " ",
+  "\t",
+  "\u{a0}",
+  "\u{200b}",
+  "\u{ad}",
+  "\u{0}",
+  "\u{1a}",
+  "\u{7f}",
+]
+
+type Parts = List<u8> where 1 <= it.size <= 4
+
+// A name with one of the rows for each part, typed in a way that the seed picks.
+fn typed_name(parts: Parts, seed: u64) -> Text {
+  var rng = random.new(seed), name = ""
+  for part in parts {
+    ways = lookalikes[Int(part) % lookalikes.size]
+    name.add(ways[rng.below(ways.size)] + gaps[rng.below(gaps.size)])
+  }
+
+  name
+}
+
+fn note_reaches(noted: Str, on_route: Str) -> Bool {
+  var notes = LotNotes()
+  notes.add(parse("lot,full\n\"{noted.replace(`"`, `""`)}\",18:00-05:00\n"))
+  hours(notes, on_route) == "18:00-05:00"
+}
+
+test "a note reaches a lot whose name looks the same" (parts: Parts, ours: u64, theirs: u64) {
+  expect note_reaches(typed_name(parts, theirs), typed_name(parts, ours))
+}
+
+test "a note reaches no lot whose name looks different" (ours: Parts, theirs: Parts, seed: u64) {
+  rows = [ours, theirs].map(parts => parts.map(part => Int(part) % lookalikes.size))
+  expect note_reaches(typed_name(theirs, seed), typed_name(ours, seed)) == (rows[0] == rows[1])
 }
