@@ -24,6 +24,6 @@
 - Only driving can break a limit. Waiting and working may run past the end of a shift, so a valid plan's margin can say "past" a limit at a place that's 0:00 away.
 - A truck leaves a dock as soon as the work is done. To allow sleeping there, list a lot 0:00 away from it.
 - Among plans that arrive first, one with the fewest stops is chosen, and leaving late counts as a stop. No cushion is added, so a margin may be 0:00.
-- Lot names match whatever their case, spacing or invisible characters, so "BigOak" is "Big Oak". Lots whose names match share their notes. Notes on lots that aren't on the route, and other columns, are ignored.
+- Lot names match whatever their case, spacing, invisible characters or style of quote, dash or letter, so "BigOak" is "Big Oak" and "Love’s" is "Love's". Lots whose names match share their notes. Notes on lots that aren't on the route, and other columns, are ignored.
 - A note that can't be read, or an unknown field in the trip, stops the run. So does a quoted cell that has a line break and as many commas as a row, since two ditto marks (") would hide a note that way.
 - If the old planner is stranded, raises an error or gives stops that don't fit the route, the output says so and the new plan is still printed.

@@ -13,14 +13,30 @@ pub type LotNotes { full_by_lot: Map<Text, List<Period>> = Map() }
 
 pub fn LotNotes.new() -> LotNotes { LotNotes {} }
 
-// Many people type and paste these names, so case, spacing and invisible characters don't count.
+fn is_invisible(char: Char) -> Bool {
+  char.is_space() or unicode.is_default_ignorable(char) or unicode.category(char) is :control
+}
+
+// Phones and word processors put curly quotes and long dashes in place of the keyboard's, and
+// people type primes and accents for quotes.
+fn plain_form(char: Char) -> Char {
+  match char {
+    '\u{2018}' | '\u{2019}' | '\u{2bb}' | '\u{2bc}' | '\u{2032}' | '`' | '\u{b4}' => '\''
+    '\u{201c}' | '\u{201d}' | '\u{2033}' => '"'
+    '\u{2212}' => '-'  // the minus sign
+    else => if unicode.category(char) is :dash_punctuation { '-' } else { char }
+  }
+}
+
+// Many people type and paste these names, so case, spacing, invisible characters and the style of a
+// character don't count.
 pub fn lot_key(name: Str) -> Text {
   var visible = ""
   for char in name.chars {
-    if not char.is_space() and not unicode.is_default_ignorable(char) { visible.push_char(char) }
+    if not is_invisible(char) { visible.push_char(plain_form(char)) }
   }
 
-  unicode.name_key(visible)
+  unicode.name_key(unicode.nfkc(visible))
 }
 
 pub data StrayQuote { line: Size }
