@@ -26,4 +26,4 @@
 - Among plans that arrive first, one with the fewest stops is chosen, and leaving late counts as a stop. No cushion is added, so a margin may be 0:00.
 - Lot names match whatever their case, spacing, invisible characters or style of quote, dash or letter, so "BigOak" is "Big Oak" and "Love’s" is "Love's". Lots whose names match share their notes. Notes on lots that aren't on the route, and other columns, are ignored.
 - A note that can't be read, or an unknown field in the trip, stops the run. So does a quoted cell that has a line break and as many commas as a row, since two ditto marks (") would hide a note that way.
-- If the old planner is stranded, raises an error or gives stops that don't fit the route, the output says so and the new plan is still printed.
+- If the old planner is stranded, raises an error, crashes, takes over 10 seconds or gives stops that aren't whole minutes along the route, the output says so and the new plan is still printed.

@@ -58,7 +58,7 @@ The proofs cover every run that finishes. That the program finishes, without a p
 | What | How |
 |-|-|
 | The printed logs, margins, totals, arrival lines, faults and verdict | test/audit.py works out each line from the rules and the new plan's stops. It checks the built program on 400 random trips and on a route of 2,000 places, with the notes spread over three files |
-| The Python planner, and the call to it | The same audit, which finds the old plan's stops by itself, and examples of a planner that goes wrong |
+| The Python planner, and the call to it | The same audit, which finds the old plan's stops by itself, and planners that fail, crash or hang, swapped into the built program |
 | Reading the trip and the notes, and matching names | The same audit, examples of good and bad input, and damaged trip files |
 | That an impossible trip names the first place that can't be reached | Examples |
 

@@ -17,7 +17,7 @@ test "the new itinerary can beat a valid old one" {
 }
 
 test "an old planner that cheats on a limit is caught, and isn't followed" {
-  OldPlanner.stops.answer_next([OldStop { place: 1, minutes: 29 }])
+  OldPlanner.stops.answer_next(:ok(:stops([OldStop { place: 1, minutes: 29 }])))
   Comparison { old_plan, new_plan } = compare(trip_at("06:00", [lot("5:00"), dock("5:00")]))
   expect old_plan is :faulty(_, 2, :over_limit(:driving_between_breaks))
   expect new_plan is :found(ours) and ours.arrival() == minutes("16:30")

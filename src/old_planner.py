@@ -1,6 +1,6 @@
 """The Python side of old_planner.stet, which puts a trip in the old planner's terms."""
 import last_lot
-from stet import OldStop, Site, Stranded
+from stet import OldAnswer, OldStop, Site
 
 
 def old_place(place):
@@ -17,6 +17,6 @@ def stops(trip):
     clock = last_lot.Clock(trip.departs, **trip.duty._asdict())
     limits = last_lot.Limits(**trip.limits._asdict())
     try:
-        return [OldStop(*stop) for stop in last_lot.plan(route, clock, limits)]
+        return OldAnswer.stops([OldStop(*stop) for stop in last_lot.plan(route, clock, limits)])
     except last_lot.Stranded as stranded:
-        raise Stranded(stranded.position) from None
+        return OldAnswer.stranded(stranded.position)

@@ -1,32 +1,43 @@
 // Asks the old planner, python/last_lot.py, where it would stop. old_planner.py answers the port.
 import glue
+import tasks
 import ./daily { Stay }
 import ./trip { Trip }
 
 // A place on the route and the minutes to park there. Nothing about them has been checked.
 pub data OldStop { place: Int, minutes: Int }
 
-// From this place on the route, the old planner couldn't get to another lot or to the end.
-pub data Stranded { place: Int }
+// It's stranded at a place on the route if it can't get from there to another lot or to the end.
+pub type OldAnswer = stops(List<OldStop>) | stranded(place: Int)
 
 pub port OldPlanner {
-  stops(trip: Trip) readonly -> List<OldStop> fails Stranded | glue.LibraryError
+  stops(trip: Trip) readonly within 10s -> ok(OldAnswer) | failed(glue.LibraryError)
 }
 
 // The old planner has no itinerary to give, or it went wrong.
 pub type NoOldPlan = stranded(place: Size) | broken(reason: Text)
 
+// The call panics if Python exits, or if its answer doesn't fit the types above. Isolating it keeps
+// that from costing the driver the new plan.
+fn ask(trip: Trip) -> OldAnswer {
+  crashed = NoOldPlan.broken("it crashed, or its answer couldn't be read")
+  reply = tasks.isolated(() => OldPlanner.stops(trip)) catch tasks.StopReport(_) { fail crashed }
+  match reply {
+    :ok(answer) => answer
+    :failed(error) => fail NoOldPlan.broken("{error.message}")
+    :malformed => fail crashed
+    :timed_out | :canceled => fail NoOldPlan.broken("it didn't answer in time")
+  }
+}
+
 // How long the old planner parks at each place on the route.
 pub fn old_rests(trip: Trip) -> List<Stay> {
   claim if succeeds { result.size == trip.route.size }
 
-  stops = OldPlanner.stops(trip) catch e {
-    fail match e {
-      Stranded(stranded) if 0 <= stranded.place < trip.route.size =>
-        NoOldPlan.stranded(stranded.place)
-      Stranded(_) => NoOldPlan.broken("it's stranded at a place that isn't on the route")
-      glue.LibraryError(error) => NoOldPlan.broken("{error.message}")
-    }
+  stops = match ask(trip) {
+    :stops(stops) => stops
+    :stranded(place) if 0 <= place < trip.route.size => fail NoOldPlan.stranded(place)
+    :stranded(_) => fail NoOldPlan.broken("it's stranded at a place that isn't on the route")
   }
 
   var rests: List<Stay> = List.filled(trip.route.size, 0), previous = -1

@@ -37,18 +37,12 @@ test "its own clock agrees with the duty clock" {
 
 test "an answer that doesn't fit the route is refused" {
   (place, minutes) = each((-1, 30), (0, 30), (3, 30), (1, -1), (1, Int.max_value()))
-  OldPlanner.stops.answer_next([OldStop { place: 0, minutes: 30 }, OldStop { place, minutes }])
+  stops = [OldStop { place: 0, minutes: 30 }, OldStop { place, minutes }]
+  OldPlanner.stops.answer_next(:ok(:stops(stops)))
   expect old_rests(trip_at("06:00", [lot("1:00"), dock("1:00")])) fails :broken(_)
 }
 
-type StrandedAt { place: Int }
-
-StrandedAt is OldPlanner {
-  fn stops(self, _trip: Trip) -> List<OldStop> { fail Stranded { place: @place } }
-}
-
 test "being stranded off the route is refused" {
-  with OldPlanner = StrandedAt { place: each(-1, 2) } {
-    expect old_rests(trip_at("06:00", [dock("1:00")])) fails :broken(_)
-  }
+  OldPlanner.stops.answer_next(:ok(:stranded(each(-1, 2))))
+  expect old_rests(trip_at("06:00", [dock("1:00")])) fails :broken(_)
 }

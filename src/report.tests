@@ -13,28 +13,27 @@ test "an old itinerary that isn't valid says why" {
     (1, 30, "waits at Dock for longer than that dock allows"),
   )
 
-  OldPlanner.stops.answer_next([OldStop { place, minutes }])
+  OldPlanner.stops.answer_next(:ok(:stops([OldStop { place, minutes }])))
   lines = printed_lines()
   expect lines[1] == "NOT VALID: it {reason}."
   expect lines.last() == "Only the new plan is valid."
 }
 
 test "an old itinerary that parks at a dock says so" {
-  OldPlanner.stops.answer_next([
-    OldStop { place: 1, minutes: 90 },
-    OldStop { place: 2, minutes: 1 },
-  ])
+  stops = [OldStop { place: 1, minutes: 90 }, OldStop { place: 2, minutes: 1 }]
+  OldPlanner.stops.answer_next(:ok(:stops(stops)))
   expect printed_lines()[1] == "NOT VALID: it parks at Dock, which is a dock."
 }
 
-type Raises {}
+test "the new plan is printed even if the old planner raises an error, or gives no answer" {
+  (reply, reason) = each(
+    (OldPlanner.stops.failed(glue.LibraryError { message: "no map" }), "no map"),
+    (:timed_out, "it didn't answer in time"),
+    (:malformed, "it crashed, or its answer couldn't be read"),
+  )
 
-Raises is OldPlanner {
-  fn stops(self, _trip: Trip) -> List<OldStop> { fail glue.LibraryError { message: "no map" } }
-}
-
-test "the new plan is printed even if the old planner raises an error" with OldPlanner = Raises {} {
+  OldPlanner.stops.answer_next(reply)
   lines = printed_lines()
-  expect lines[1] == "None: the old planner went wrong: no map"
+  expect lines[1] == "None: the old planner went wrong: {reason}"
   expect lines[4] == "Arrives at Dock on day 1 17:00. Work starts on day 1 17:00."
 }
