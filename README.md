@@ -51,6 +51,7 @@ The proofs cover every run that finishes. That the program finishes, without a p
 - If the old itinerary is valid, there's a new one that arrives no later, and starts the last dock's work no later.
 - Every file of notes on the command line is read. Each lot after the start is taken to be full in just the hours that the notes with a matching name give, from all of those files. Turning a file's text into notes, and deciding which names match, are only tested.
 - The log is in order, and counts every minute exactly once, as what the truck is doing in that minute. Its totals for driving, working, waiting and resting are the itinerary's. The place that an entry names is only tested.
+- A trip that can be read is planned. One that can't exits with 2, and prints no plan.
 - Once a trip has been planned, the command exits with 3 if writing the report fails. Otherwise it has written all of the report, and exits with 0 if there's a new plan and 1 if there isn't. What the report says is only tested.
 
 **Only tested:**

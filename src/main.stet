@@ -80,6 +80,12 @@ fn main() -> u8 {
     }
   }
 
+  // A trip that the command line names is either planned, or refused as bad input.
+  claim cli.read<Options> called
+  claim after cli.read<Options>(_, _, _, _, _) returned _ { read_trip called }
+  claim after read_trip(_) returned _ { comparison.compare called }
+  claim if read_trip failed _ { result == 2 and io.with_stdout never called }
+
   // A caller can tell from the exit code that the plans were cut short.
   claim if io.with_stdout failed _ { result == 3 }
 
