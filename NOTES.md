@@ -4,6 +4,9 @@
 - **What if the old itinerary breaks a rule?** The spec has both itineraries printed, and also says that none parks at a full lot, which the old planner does. The old one is printed for comparison, marked NOT VALID with its first fault. It's never offered as the plan.
 - **Is this the truckers' real planner?** Its code wasn't supplied, so python/last_lot.py was written from the spec's description. To use the real one, change the glue in src/old_planner.py.
 - **Is "arrival" at the gate, or when unloading starts?** It's at the last dock's gate. An earlier arrival never makes the unloading later. A dock's `max_wait` keeps a plan from spending the night at its gate.
+- **Do the docks before the last count as arrivals?** Not here. A plan may serve one later than a valid old itinerary does, even a day later, if that makes the last arrival earlier or saves a stop. The verdict doesn't say so. A due date for each dock would rule it out.
+- **Should a note that matches no lot on the route be reported?** It's ignored without a word, since pooled notes cover other routes too. So is a misspelled one, such as "Loves" for "Love's", and a plan may then park at that lot while it's full. The report could list names that nearly match.
+- **Should a plan keep a cushion?** It keeps none, so it may pull into a lot in the minute that it clears. The margin then says how long until the lot fills again, and not that a minute earlier it was full.
 - **Which limits are there?** Driving in a shift, the shift's length, driving between breaks, a break's length and a rest's length. There's no weekly limit, and a rest can't be split.
 - **Does time at a dock count as a break?** Some laws allow that and some don't, so here it doesn't. Only time parked at the start or at a lot counts.
 - **Do hours differ by weekday or time zone?** Not here. Every day has the same hours, and every time is on one clock that never changes.
@@ -12,7 +15,7 @@
 1. A plan never has me drive past the limits that I gave, or cut a break or a rest short.
 2. A plan never has me pull into a lot while it's listed as full.
 3. Every minute of the trip is counted once, as driving, working, waiting or resting.
-4. I never arrive later than I would by a valid old itinerary.
+4. I never arrive at the last dock later than I would by a valid old itinerary.
 5. A plan drives the whole route in order, and starts each dock's work while that dock is open.
 6. If there's a way to make the trip within these rules, I get the one that arrives first.
 
@@ -23,7 +26,7 @@
 - A plan may park for less than a break, if that's the best way to time a lot or a dock. Such a stop resets no clock.
 - Only driving can break a limit. Waiting and working may run past the end of a shift, so a valid plan's margin can say "past" a limit at a place that's 0:00 away.
 - A truck leaves a dock as soon as the work is done. To allow sleeping there, list a lot 0:00 away from it.
-- Among plans that arrive first, one with the fewest stops is chosen, and leaving late counts as a stop. No cushion is added, so a margin may be 0:00.
+- Among plans that arrive first, one with the fewest stops is chosen, and leaving late counts as a stop. A margin may be 0:00.
 - Lot names match whatever their case, spacing, invisible characters or style of quote, dash or letter, so "BigOak" is "Big Oak" and "Love’s" is "Love's". Lots whose names match share their notes. Notes on lots that aren't on the route, and other columns, are ignored.
 - A note that can't be read, or an unknown field in the trip, stops the run. So does a quoted cell that has a line break and as many commas as a row, since two ditto marks (") would hide a note that way.
 - If the old planner is stranded, raises an error, crashes, takes over 10 seconds or gives stops that aren't whole minutes along the route, the output says so and the new plan is still printed.

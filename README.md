@@ -39,10 +39,10 @@ The first file is the trip, like [examples/trip.json](examples/trip.json).
 | a dock's `open`, `work` | A list of the hours in which work can start, and how long it takes |
 | a dock's `max_wait` (optional) | How long a truck may wait for it to open. Without it, a plan may wait at the gate all night |
 
-Any further files are the pooled notes, like [examples/lots.csv](examples/lots.csv), with the columns `lot` and `full`. A lot is full whenever any note says so. One with no notes is taken to have room, and its margin says "no notes on this lot", so check its spelling if you expected some.
+Any further files are the pooled notes, like [examples/lots.csv](examples/lots.csv), with the columns `lot` and `full`. A lot is full whenever any note says so. One with no notes is taken to have room, and its margin says "no notes on this lot". Spell each lot as the trip does, since a note under any other name is ignored without a warning.
 
 ## What's proved, and what's tested
-The proofs cover every run that finishes. That the program finishes, without a panic and in good time, is only tested.
+The proofs cover every run that finishes. That the program finishes, without a panic and in good time, is only tested. To arrive is to reach the last dock's gate, so nothing is promised about how early any other dock is served.
 
 **Proved, for every trip:**
 - An itinerary is called valid exactly when it keeps the supplied driving, shift, break and rest limits, never pulls into a lot that's listed as full, drives the whole route in order, parks at no dock, and starts each dock's work as soon as that's open and within its longest wait. src/safety.stet states these rules without using the duty clock.
