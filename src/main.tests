@@ -140,3 +140,139 @@ test "a note counts when a phone has curled the apostrophe in its lot's name" wi
     expect new_stops("loves phone") == ["Prairie Plaza", "Big Oak"]
   })
 }
+
+fn lot_json(name: Str, drive: Str) -> Text {
+  "\{\"type\": \"lot\", \"name\": \"{name}\", \"drive\": \"{drive}\"}"
+}
+
+// `more` has any further fields, each after a comma.
+fn dock_json(name: Str, drive: Str, open: Str, work: Str, more: Str = "") -> Text {
+  """
+    \{"type": "dock", "name": "{name}", "drive": "{drive}",
+      "open": ["{open}"], "work": "{work}"{more}}
+    """
+}
+
+fn trip_json(departs: Str, route: [Text], between_breaks: Str = "8:00", more: Str = "") -> Text {
+  """
+    \{"start": "Yard", "departs": "{departs}",
+      "limits": \{"driving": "11:00", "shift": "14:00", "driving_between_breaks": "{between_breaks}",
+        "break_length": "0:30", "rest_length": "10:00"},
+      "route": [{route.join(", ")}]{more}}
+    """
+}
+
+fn both_plans_are(plan: Str) -> Text {
+  "OLD PLAN\n{plan}\n\nNEW PLAN\n{plan}\n\nBoth plans are valid, and arrive at the same time.\n"
+}
+
+test "a note counts when it leaves out its lot's punctuation" with scenarios {
+  with_tool(() => {
+    route = [
+      lot_json("Cedar Rest Area", "7:00"),
+      lot_json("Love's #12", "3:00"),
+      dock_json("Sidney Foods", "3:00", "06:00-12:00", "1:30"),
+    ]
+
+    write_file("trip", trip_json("09:00", route, between_breaks: "11:00"))
+    write_file("notes", "lot,full\nLoves 12,18:00-05:00\n")
+    stdout = """
+      OLD PLAN
+      NOT VALID: it parks at Love's #12 when that's listed as full.
+      Arrives at Sidney Foods on day 2 08:00. Work starts on day 2 08:00.
+
+      From           For  Doing
+      day 1 09:00  10:00  driving to Love's #12
+      day 1 19:00  10:00  resting at Love's #12
+      day 2 05:00   3:00  driving to Sidney Foods
+      day 2 08:00   1:30  working at Sidney Foods
+
+      Stop          Arrives      Driving margin             Margin at the stop
+      Love's #12    day 1 19:00  1:00 to the driving limit  lot is FULL
+      Sidney Foods  day 2 08:00  8:00 to the driving limit  dock closes in 4:00
+
+      In all: 13:00 driving + 1:30 working + 0:00 waiting + 10:00 resting = 24:30
+
+      NEW PLAN
+      Arrives at Sidney Foods on day 2 08:00. Work starts on day 2 08:00.
+
+      From           For  Doing
+      day 1 09:00   7:00  driving to Cedar Rest Area
+      day 1 16:00  10:00  resting at Cedar Rest Area
+      day 2 02:00   6:00  driving to Sidney Foods
+      day 2 08:00   1:30  working at Sidney Foods
+
+      Stop             Arrives      Driving margin             Margin at the stop
+      Cedar Rest Area  day 1 16:00  4:00 to the driving limit  no notes on this lot
+      Sidney Foods     day 2 08:00  5:00 to the driving limit  dock closes in 4:00
+
+      In all: 13:00 driving + 1:30 working + 0:00 waiting + 10:00 resting = 24:30
+
+      Only the new plan is valid.
+
+      """
+
+    expect run_command("trip notes") == CommandResult { stdout }
+  })
+}
+
+test "notes are pooled however they punctuate a name" with scenarios {
+  with_tool(() => {
+    route = [
+      lot_json("St. Paul (I-80)", "10:00"),
+      dock_json("Sidney Foods", "3:00", "06:00-12:00", "1:30"),
+    ]
+
+    write_file("trip", trip_json("09:00", route, between_breaks: "11:00"))
+    write_file("notes", "lot,full\nSt Paul I80,21:00-05:00\n\"st. paul, i-80\",19:30-20:00\n")
+    plan = """
+      Arrives at Sidney Foods on day 2 08:00. Work starts on day 2 08:00.
+
+      From           For  Doing
+      day 1 09:00  10:00  driving to St. Paul (I-80)
+      day 1 19:00  10:00  resting at St. Paul (I-80)
+      day 2 05:00   3:00  driving to Sidney Foods
+      day 2 08:00   1:30  working at Sidney Foods
+
+      Stop             Arrives      Driving margin             Margin at the stop
+      St. Paul (I-80)  day 1 19:00  1:00 to the driving limit  lot fills in 0:30
+      Sidney Foods     day 2 08:00  8:00 to the driving limit  dock closes in 4:00
+
+      In all: 13:00 driving + 1:30 working + 0:00 waiting + 10:00 resting = 24:30
+      """
+
+    expect run_command("trip notes") == CommandResult { stdout: both_plans_are(plan) }
+  })
+}
+
+test "a note with other letters or digits is on another lot" with scenarios {
+  with_tool(() => {
+    route = [
+      lot_json("Love's #12", "10:00"),
+      dock_json("Sidney Foods", "3:00", "06:00-12:00", "1:30"),
+    ]
+
+    write_file("trip", trip_json("09:00", route, between_breaks: "11:00"))
+    write_file(
+      "notes",
+      "lot,full\nLowe's #12,18:00-05:00\nLove's #21,18:00-05:00\nLove's,18:00-05:00\n",
+    )
+    plan = """
+      Arrives at Sidney Foods on day 2 08:00. Work starts on day 2 08:00.
+
+      From           For  Doing
+      day 1 09:00  10:00  driving to Love's #12
+      day 1 19:00  10:00  resting at Love's #12
+      day 2 05:00   3:00  driving to Sidney Foods
+      day 2 08:00   1:30  working at Sidney Foods
+
+      Stop          Arrives      Driving margin             Margin at the stop
+      Love's #12    day 1 19:00  1:00 to the driving limit  no notes on this lot
+      Sidney Foods  day 2 08:00  8:00 to the driving limit  dock closes in 4:00
+
+      In all: 13:00 driving + 1:30 working + 0:00 waiting + 10:00 resting = 24:30
+      """
+
+    expect run_command("trip notes") == CommandResult { stdout: both_plans_are(plan) }
+  })
+}
