@@ -5,7 +5,7 @@
 - **Is this the truckers' real planner?** Its code wasn't supplied, so python/last_lot.py was written from the spec's description. To use the real one, change the glue in src/old_planner.py.
 - **Is "arrival" at the gate, or when unloading starts?** It's at the last dock's gate. An earlier arrival never makes the unloading later. A dock's `max_wait` keeps a plan from spending the night at its gate.
 - **Do the docks before the last count as arrivals?** Not here. A plan may serve one later than a valid old itinerary does, even a day later, if that makes the last arrival earlier or saves a stop. The verdict doesn't say so. A due date for each dock would rule it out.
-- **Should a note that matches no lot on the route be reported?** It's ignored without a word, since pooled notes cover other routes too. So is a misspelled one, such as "Loves" for "Love's", and a plan may then park at that lot while it's full. The report could list names that nearly match.
+- **Should a note that matches no lot on the route be reported?** It's ignored without a word, since pooled notes cover other routes too. So is a misspelled one, such as "Lowe's" for "Love's", and a plan may then park at that lot while it's full. The report could list names that nearly match.
 - **Should a plan keep a cushion?** It keeps none, so it may pull into a lot in the minute that it clears. The margin then says how long until the lot fills again, and not that a minute earlier it was full.
 - **Which limits are there?** Driving in a shift, the shift's length, driving between breaks, a break's length and a rest's length. There's no weekly limit, and a rest can't be split.
 - **Does time at a dock count as a break?** Some laws allow that and some don't, so here it doesn't. Only time parked at the start or at a lot counts.
@@ -18,6 +18,7 @@
 4. I never arrive at the last dock later than I would by a valid old itinerary.
 5. A plan drives the whole route in order, and starts each dock's work while that dock is open.
 6. If there's a way to make the trip within these rules, I get the one that arrives first.
+7. A note counts for a lot whenever their names differ only in case, spacing or punctuation. Names that have matched before still match.
 
 ## Other rules that a user would notice
 - A truck that got into a lot before it filled may stay through the full hours. Any truck may drive past a full lot.
@@ -27,6 +28,8 @@
 - Only driving can break a limit. Waiting and working may run past the end of a shift, so a valid plan's margin can say "past" a limit at a place that's 0:00 away.
 - A truck leaves a dock as soon as the work is done. To allow sleeping there, list a lot 0:00 away from it.
 - Among plans that arrive first, one with the fewest stops is chosen, and leaving late counts as a stop. A margin may be 0:00.
-- Lot names match whatever their case, spacing, invisible characters or style of quote, dash or letter, so "BigOak" is "Big Oak" and "Love’s" is "Love's". Lots whose names match share their notes. Notes on lots that aren't on the route, and other columns, are ignored.
+- Punctuation in a lot's name is every character that Unicode calls so, and these look-alikes: ʻ, ʼ, ´ and the backtick, the minus sign, and the combining overline and double underline. Names that are all punctuation match each other.
+- Invisible characters and the style of a letter or a digit don't count either, so "⑴" is "1". Accents do. Case follows Unicode's default rules, so the Turkish İ and ı aren't i.
+- Names are printed as the trip gives them. Notes on lots that aren't on the route, and other columns, are ignored.
 - A note that can't be read, or an unknown field in the trip, stops the run. So does a quoted cell that has a line break and as many commas as a row, since two ditto marks (") would hide a note that way.
 - If the old planner is stranded, raises an error, crashes, takes over 10 seconds or gives stops that aren't whole minutes along the route, the output says so and the new plan is still printed.

@@ -39,7 +39,11 @@ The first file is the trip, like [examples/trip.json](examples/trip.json).
 | a dock's `open`, `work` | A list of the hours in which work can start, and how long it takes |
 | a dock's `max_wait` (optional) | How long a truck may wait for it to open. Without it, a plan may wait at the gate all night |
 
-Any further files are the pooled notes, like [examples/lots.csv](examples/lots.csv), with the columns `lot` and `full`. A lot is full whenever any note says so. One with no notes is taken to have room, and its margin says "no notes on this lot". Spell each lot as the trip does, since a note under any other name is ignored without a warning.
+Any further files are the pooled notes, like [examples/lots.csv](examples/lots.csv), with the columns `lot` and `full`. A lot is full whenever any note says so. One with no notes is taken to have room, and its margin says "no notes on this lot".
+
+Case, spacing and punctuation don't count in a lot's name, so `St Paul I80` is `St. Paul (I-80)`. Letters, digits and symbols such as `+` do, so `Lowe's #12`, `Love's #21` and `Love's` aren't `Love's #12`. That has two limits:
+- A note with any other misspelling is ignored without a warning, and a plan may then park at that lot while it's full.
+- Lots whose names match share their notes, even `Mile 12.5` and `Mile 125`.
 
 ## What's proved, and what's tested
 The proofs cover every run that finishes. That the program finishes, without a panic and in good time, is only tested. To arrive is to reach the last dock's gate, so nothing is promised about how early any other dock is served.
@@ -60,7 +64,7 @@ The proofs cover every run that finishes. That the program finishes, without a p
 |-|-|
 | The printed logs, margins, totals, arrival lines, faults and verdict | test/audit.py works out each line from the rules and the new plan's stops. It checks the built program on 400 random trips and on a route of 2,000 places, with the notes spread over three files |
 | The Python planner, and the call to it | The same audit, which finds the old plan's stops by itself, and planners that fail, crash or hang, swapped into the built program |
-| Reading the trip and the notes, and matching names | The same audit, examples of good and bad input, and damaged trip files |
+| Reading the trip and the notes, and matching names | The same audit, examples of good and bad input, damaged trip files, and names with each of Unicode's punctuation marks, letters, digits and symbols |
 | That an impossible trip names the first place that can't be reached | Examples |
 
 The search is also compared with a model that tries every stay, in case the proved rules were misstated. That uses 1,000 long trips in steps of two hours, and 1,000 short ones in steps of a minute.

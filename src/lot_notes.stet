@@ -17,26 +17,37 @@ fn is_invisible(char: Char) -> Bool {
   char.is_space() or unicode.is_default_ignorable(char) or unicode.category(char) is :control
 }
 
-// Phones and word processors put curly quotes and long dashes in place of the keyboard's, and
-// people type primes and accents for quotes.
-fn plain_form(char: Char) -> Char {
+fn is_ignored(char: Char) -> Bool {
+  is_invisible(char) or unicode.category(char).label.starts_with("P")  // any kind of punctuation
+}
+
+// Unicode calls these letters, symbols or accents, but they stand in for punctuation.
+fn looks_like_punctuation(char: Char) -> Bool {
   match char {
-    '\u{2018}' | '\u{2019}' | '\u{2bb}' | '\u{2bc}' | '\u{2032}' | '`' | '\u{b4}' => '\''
-    '\u{201c}' | '\u{201d}' | '\u{2033}' => '"'
-    '\u{2212}' => '-'  // the minus sign
-    else => if unicode.category(char) is :dash_punctuation { '-' } else { char }
+    '\u{2bb}' | '\u{2bc}' | '`' | '\u{b4}' => true  // for an apostrophe
+    '\u{2212}' => true                              // the minus sign, for a dash
+    '\u{305}' | '\u{333}' => true                   // for an overline and a double underline
+    else => false
   }
 }
 
-// Many people type and paste these names, so case, spacing, invisible characters and the style of a
-// character don't count.
-pub fn lot_key(name: Str) -> Text {
-  var visible = ""
-  for char in name.chars {
-    if not is_invisible(char) { visible.push_char(plain_form(char)) }
+fn without(text: Str, is_dropped: fn(Char) -> Bool) -> Text {
+  var kept = ""
+  for char in text.chars {
+    if not is_dropped(char) { kept.push_char(char) }
   }
 
-  unicode.name_key(unicode.nfkc(visible))
+  kept
+}
+
+// Many people type and paste these names, so case, spacing, punctuation, invisible characters and
+// the style of a character don't count.
+pub fn lot_key(name: Str) -> Text {
+  // Characters are dropped on both sides of NFKC, since it hides some punctuation (´ becomes an
+  // accent) and brings out more (⑴ becomes (1), and ŉ becomes U+02BC and n).
+  typed = without(name, char => is_ignored(char) or looks_like_punctuation(char))
+  plain = without(unicode.nfkc(typed), char => is_ignored(char) or char == '\u{2bc}')
+  unicode.name_key(plain)
 }
 
 pub data StrayQuote { line: Size }

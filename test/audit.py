@@ -118,7 +118,8 @@ def run(trip, rng):
     notes = {name: "lot,full\n" for name in ("ann.csv", "bo.csv", "cy.csv")}
     for lot in (place for place in trip.route if not place.is_dock):
         for hours in lot.hours:
-            name = rng.choice([lot.name, lot.name.upper(), lot.name.replace(" ", "  ")])
+            name = rng.choice([lot.name, lot.name.upper()])
+            name = name.replace(" ", rng.choice([" ", "  ", " #", "-"]))
             notes[rng.choice(list(notes))] += f"{name},{period(hours)}\n"
 
     files = {"trip.json": trip_json(trip), **notes}
