@@ -276,3 +276,196 @@ test "a note with other letters or digits is on another lot" with scenarios {
     expect run_command("trip notes") == CommandResult { stdout: both_plans_are(plan) }
   })
 }
+
+test "the verdict tells of a dock that the new plan serves later" with scenarios {
+  with_tool(() => {
+    route = [
+      lot_json("Ash", "7:00"),
+      dock_json("Mill", "1:00", "00:00-24:00", "1:00"),
+      lot_json("Birch", "2:00"),
+      dock_json("Store", "3:00", "06:00-12:00", "1:00"),
+    ]
+
+    write_file("trip", trip_json("06:00", route))
+    stdout = """
+      OLD PLAN
+      Arrives at Store on day 2 06:30. Work starts on day 2 06:30.
+
+      From           For  Doing
+      day 1 06:00   7:00  driving to Ash
+      day 1 13:00   0:30  resting at Ash
+      day 1 13:30   1:00  driving to Mill
+      day 1 14:30   1:00  working at Mill
+      day 1 15:30   2:00  driving to Birch
+      day 1 17:30  10:00  resting at Birch
+      day 2 03:30   3:00  driving to Store
+      day 2 06:30   1:00  working at Store
+
+      Stop   Arrives      Driving margin                    Margin at the stop
+      Ash    day 1 13:00  1:00 to the limit between breaks  no notes on this lot
+      Mill   day 1 14:30  3:00 to the driving limit         dock is always open
+      Birch  day 1 17:30  1:00 to the driving limit         no notes on this lot
+      Store  day 2 06:30  5:00 to the limit between breaks  dock closes in 5:30
+
+      In all: 13:00 driving + 2:00 working + 0:00 waiting + 10:30 resting = 25:30
+
+      NEW PLAN
+      Arrives at Store on day 2 06:00. Work starts on day 2 06:00.
+
+      From           For  Doing
+      day 1 06:00   7:00  driving to Ash
+      day 1 13:00  10:00  resting at Ash
+      day 1 23:00   1:00  driving to Mill
+      day 2 00:00   1:00  working at Mill
+      day 2 01:00   5:00  driving to Store
+      day 2 06:00   1:00  working at Store
+
+      Stop   Arrives      Driving margin                    Margin at the stop
+      Ash    day 1 13:00  1:00 to the limit between breaks  no notes on this lot
+      Mill   day 2 00:00  7:00 to the limit between breaks  dock is always open
+      Store  day 2 06:00  2:00 to the limit between breaks  dock closes in 6:00
+
+      In all: 13:00 driving + 2:00 working + 0:00 waiting + 10:00 resting = 25:00
+
+      Both plans are valid. The new one arrives 0:30 earlier.
+      The new plan starts work at Mill 9:30 later than the old one.
+
+      """
+
+    expect run_command("trip") == CommandResult { stdout }
+  })
+}
+
+test "each dock that's served later has a line, in route order" with scenarios {
+  with_tool(() => {
+    route = [
+      dock_json("Shipper", "1:00", "06:00-12:00", "1:00"),
+      lot_json("Ash", "6:00"),
+      dock_json("Mill", "1:00", "00:30-16:00", "1:00", more: `, "max_wait": "0:00"`),
+      dock_json("Cannery", "1:00", "00:00-24:00", "1:00"),
+      lot_json("Birch", "1:00"),
+      dock_json("Store", "3:00", "06:00-12:00", "1:00"),
+    ]
+
+    write_file("trip", trip_json("05:00", route))
+    stdout = """
+      OLD PLAN
+      Arrives at Store on day 2 07:30. Work starts on day 2 07:30.
+
+      From           For  Doing
+      day 1 05:00   1:00  driving to Shipper
+      day 1 06:00   1:00  working at Shipper
+      day 1 07:00   6:00  driving to Ash
+      day 1 13:00   0:30  resting at Ash
+      day 1 13:30   1:00  driving to Mill
+      day 1 14:30   1:00  working at Mill
+      day 1 15:30   1:00  driving to Cannery
+      day 1 16:30   1:00  working at Cannery
+      day 1 17:30   1:00  driving to Birch
+      day 1 18:30  10:00  resting at Birch
+      day 2 04:30   3:00  driving to Store
+      day 2 07:30   1:00  working at Store
+
+      Stop     Arrives      Driving margin                    Margin at the stop
+      Shipper  day 1 06:00  7:00 to the limit between breaks  dock closes in 6:00
+      Ash      day 1 13:00  1:00 to the limit between breaks  no notes on this lot
+      Mill     day 1 14:30  3:00 to the driving limit         dock closes in 1:30
+      Cannery  day 1 16:30  2:00 to the driving limit         dock is always open
+      Birch    day 1 18:30  0:30 to the shift limit           no notes on this lot
+      Store    day 2 07:30  5:00 to the limit between breaks  dock closes in 4:30
+
+      In all: 13:00 driving + 4:00 working + 0:00 waiting + 10:30 resting = 27:30
+
+      NEW PLAN
+      Arrives at Store on day 2 07:30. Work starts on day 2 07:30.
+
+      From           For  Doing
+      day 1 05:00   1:00  driving to Shipper
+      day 1 06:00   1:00  working at Shipper
+      day 1 07:00   6:00  driving to Ash
+      day 1 13:00  10:30  resting at Ash
+      day 1 23:30   1:00  driving to Mill
+      day 2 00:30   1:00  working at Mill
+      day 2 01:30   1:00  driving to Cannery
+      day 2 02:30   1:00  working at Cannery
+      day 2 03:30   4:00  driving to Store
+      day 2 07:30   1:00  working at Store
+
+      Stop     Arrives      Driving margin                    Margin at the stop
+      Shipper  day 1 06:00  7:00 to the limit between breaks  dock closes in 6:00
+      Ash      day 1 13:00  1:00 to the limit between breaks  no notes on this lot
+      Mill     day 2 00:30  7:00 to the limit between breaks  dock closes in 15:30
+      Cannery  day 2 02:30  6:00 to the limit between breaks  dock is always open
+      Store    day 2 07:30  2:00 to the limit between breaks  dock closes in 4:30
+
+      In all: 13:00 driving + 4:00 working + 0:00 waiting + 10:30 resting = 27:30
+
+      Both plans are valid, and arrive at the same time.
+      The new plan starts work at Mill 10:00 later than the old one.
+      The new plan starts work at Cannery 10:00 later than the old one.
+
+      """
+
+    expect run_command("trip") == CommandResult { stdout }
+  })
+}
+
+test "no dock is compared with an old plan that isn't valid" with scenarios {
+  with_tool(() => {
+    route = [
+      lot_json("Ash", "7:00"),
+      dock_json("Mill", "1:00", "00:00-24:00", "1:00"),
+      lot_json("Birch", "2:00"),
+      dock_json("Store", "3:00", "06:00-12:00", "1:00"),
+    ]
+
+    write_file("trip", trip_json("06:00", route))
+    write_file("notes", "lot,full\nBirch,17:00-05:00\n")
+    stdout = """
+      OLD PLAN
+      NOT VALID: it parks at Birch when that's listed as full.
+      Arrives at Store on day 2 06:30. Work starts on day 2 06:30.
+
+      From           For  Doing
+      day 1 06:00   7:00  driving to Ash
+      day 1 13:00   0:30  resting at Ash
+      day 1 13:30   1:00  driving to Mill
+      day 1 14:30   1:00  working at Mill
+      day 1 15:30   2:00  driving to Birch
+      day 1 17:30  10:00  resting at Birch
+      day 2 03:30   3:00  driving to Store
+      day 2 06:30   1:00  working at Store
+
+      Stop   Arrives      Driving margin                    Margin at the stop
+      Ash    day 1 13:00  1:00 to the limit between breaks  no notes on this lot
+      Mill   day 1 14:30  3:00 to the driving limit         dock is always open
+      Birch  day 1 17:30  1:00 to the driving limit         lot is FULL
+      Store  day 2 06:30  5:00 to the limit between breaks  dock closes in 5:30
+
+      In all: 13:00 driving + 2:00 working + 0:00 waiting + 10:30 resting = 25:30
+
+      NEW PLAN
+      Arrives at Store on day 2 06:00. Work starts on day 2 06:00.
+
+      From           For  Doing
+      day 1 06:00   7:00  driving to Ash
+      day 1 13:00  10:00  resting at Ash
+      day 1 23:00   1:00  driving to Mill
+      day 2 00:00   1:00  working at Mill
+      day 2 01:00   5:00  driving to Store
+      day 2 06:00   1:00  working at Store
+
+      Stop   Arrives      Driving margin                    Margin at the stop
+      Ash    day 1 13:00  1:00 to the limit between breaks  no notes on this lot
+      Mill   day 2 00:00  7:00 to the limit between breaks  dock is always open
+      Store  day 2 06:00  2:00 to the limit between breaks  dock closes in 6:00
+
+      In all: 13:00 driving + 2:00 working + 0:00 waiting + 10:00 resting = 25:00
+
+      Only the new plan is valid.
+
+      """
+
+    expect run_command("trip notes") == CommandResult { stdout }
+  })
+}
