@@ -8,6 +8,7 @@ import os
 import re
 import subprocess
 from dataclasses import asdict, dataclass, replace
+from itertools import zip_longest
 
 DAY = 24 * 60
 
@@ -219,6 +220,26 @@ def follow(trip, stops):
     return rows, arrived.now, not faults
 
 
+def work_starts(trip, stops):
+    """Returns the name of each dock, and when its work starts, in route order."""
+    driver, starts = trip.driver, []
+    for place in trip.route:
+        arrived, wait, driver = serve(driver, place)
+        driver = driver.after_stop(stops.get(place.name, 0), trip.limits)
+        if place.is_dock:
+            starts.append((place.name, arrived.now + wait))
+    return starts
+
+
+def delay_rows(trip, old, new):
+    """Returns a row for each dock whose work starts later with the new stops than with the old."""
+    return [
+        [f"The new plan starts work at {name} {length(ours - theirs)} later than the old one."]
+        for (name, theirs), (_, ours) in zip(work_starts(trip, old), work_starts(trip, new))
+        if ours > theirs
+    ]
+
+
 def audit(trip, rng):
     """Fails unless all of the output is right, and returns it."""
     result = run(trip, rng)
@@ -230,16 +251,19 @@ def audit(trip, rng):
     if stranded_at:
         old_rows, is_old_valid = [[f"None: it's stranded at {stranded_at}."]], False
 
-    new_part = printed.split("NEW PLAN\n")[1]
+    new_part, delays = printed.split("NEW PLAN\n")[1], []
     no_way = r"None: no choice of stops gets to .+ within the limits and the hours\."
     if refusal := re.match(no_way, new_part):
         assert not is_old_valid, "the old plan shows that there's a way"
         new_rows, verdict = [[refusal[0]]], "There's no valid itinerary for this trip."
     else:
         stays = re.findall(r"(\d+):(\d\d)  resting at (.+)", new_part)
-        stops = {name: int(hours) * 60 + int(minutes) for hours, minutes, name in stays}
-        new_rows, arrival, is_valid = follow(trip, stops)
+        new_stops = {name: int(hours) * 60 + int(minutes) for hours, minutes, name in stays}
+        new_rows, arrival, is_valid = follow(trip, new_stops)
         assert is_valid, new_rows[0]
+        if is_old_valid:
+            delays = delay_rows(trip, stops, new_stops)
+
         if not is_old_valid:
             verdict = "Only the new plan is valid."
         elif arrival == old_arrival:
@@ -249,9 +273,9 @@ def audit(trip, rng):
             assert saved > 0, "the old plan arrives first"
             verdict = f"Both plans are valid. The new one arrives {length(saved)} earlier."
 
-    expected = [["OLD PLAN"], *old_rows, ["NEW PLAN"], *new_rows, [verdict]]
+    expected = [["OLD PLAN"], *old_rows, ["NEW PLAN"], *new_rows, [verdict], *delays]
     rows = [re.split("  +", line) for line in printed.splitlines() if line]
-    for row, expected_row in zip(rows, expected, strict=True):
+    for row, expected_row in zip_longest(rows, expected):
         assert row == expected_row, f"printed {row}, and not {expected_row}"
     assert result.returncode == (1 if refusal else 0)
     return printed

@@ -1,9 +1,11 @@
 #!/usr/bin/env python3
-"""Audits what the built program prints for 400 random trips, timed to the minute.
+"""Audits what the built program prints for 600 random trips, timed to the minute.
 
-300 are of ordinary size. The rest are shrunk, so that stops and savings are a few minutes long.
+400 are of ordinary size. The rest are shrunk, so that stops and savings are a few minutes long.
+100 of each size are delivery rounds, which have many docks and usually two valid plans.
 """
 import random
+from dataclasses import replace
 
 from audit import DAY, Driver, Limits, Place, Trip, audit
 
@@ -42,11 +44,24 @@ def random_trip(rng, hour):
     return Trip(driver, limits, [Place("Yard", 0, []), *route])
 
 
+def random_round(rng, hour):
+    """No lot fills and no dock limits a wait. Docks may share a name."""
+    route = [Place("Yard", 0, [])]
+    for at in range(rng.randint(2, 6)):
+        hours = random_hours(rng, 2) if rng.random() < 0.3 else [(0, DAY)]
+        name, work = rng.choice(["Mill", "Store", f"Dock {at}"]), rng.randint(0, hour)
+        route.append(Place(f"Lot {at}", rng.randint(0, 3 * hour), []))
+        route.append(Place(name, rng.randint(0, 2 * hour), hours, True, work))
+    return replace(random_trip(rng, hour), route=route)
+
+
+kinds = [(random_trip, 60)] * 300 + [(random_trip, 4)] * 100
+kinds += [(random_round, 60)] * 100 + [(random_round, 4)] * 100
 printed = ""
-for seed in range(400):
+for seed, (make_trip, hour) in enumerate(kinds):
     rng = random.Random(seed)
     try:
-        printed += audit(random_trip(rng, hour=60 if seed < 300 else 4), rng)
+        printed += audit(make_trip(rng, hour), rng)
     except Exception as error:
         error.add_note(f"The seed was {seed}.")
         raise
@@ -70,6 +85,8 @@ phrases = [
     "Only the new plan",
     "at the same time",
     "earlier.",
+    " 0:01 later than the old one",
+    "later than the old one.\nThe new plan starts work",
 ]
 for phrase in phrases:
     assert printed.count(phrase) >= 3, f"too few trips print {phrase!r}"
