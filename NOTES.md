@@ -4,7 +4,7 @@
 - **What if the old itinerary breaks a rule?** The spec has both itineraries printed, and also says that none parks at a full lot, which the old planner does. The old one is printed for comparison, marked NOT VALID with its first fault. It's never offered as the plan.
 - **Is this the truckers' real planner?** Its code wasn't supplied, so python/last_lot.py was written from the spec's description. To use the real one, change the glue in src/old_planner.py.
 - **Is "arrival" at the gate, or when unloading starts?** It's at the last dock's gate. An earlier arrival never makes the unloading later. A dock's `max_wait` keeps a plan from spending the night at its gate.
-- **Do the docks before the last count as arrivals?** Not here. A plan may serve one later than a valid old itinerary does, even a day later, if that makes the last arrival earlier or saves a stop. The verdict doesn't say so. A due date for each dock would rule it out.
+- **Do the docks before the last count as arrivals?** Not here. A plan may serve one later than a valid old itinerary does, even a day later, if that makes the last arrival earlier or saves a stop. A line under the verdict says so. Docks have no due dates.
 - **Should a note that matches no lot on the route be reported?** It's ignored without a word, since pooled notes cover other routes too. So is a misspelled one, such as "Lowe's" for "Love's", and a plan may then park at that lot while it's full. The report could list names that nearly match.
 - **Should a plan keep a cushion?** It keeps none, so it may pull into a lot in the minute that it clears. The margin then says how long until the lot fills again, and not that a minute earlier it was full.
 - **Which limits are there?** Driving in a shift, the shift's length, driving between breaks, a break's length and a rest's length. There's no weekly limit, and a rest can't be split.
@@ -19,6 +19,7 @@
 5. A plan drives the whole route in order, and starts each dock's work while that dock is open.
 6. If there's a way to make the trip within these rules, I get the one that arrives first.
 7. A note counts for a lot whenever their names differ only in case, spacing or punctuation. Names that have matched before still match.
+8. When both plans are valid, I'm told of every dock whose work the new one starts later, even by a minute, and of no other.
 
 ## Other rules that a user would notice
 - A truck that got into a lot before it filled may stay through the full hours. Any truck may drive past a full lot.

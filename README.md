@@ -20,6 +20,10 @@ That prints [examples/plans.txt](examples/plans.txt). The old planner parks at a
     Cedar Rest Area  day 1 17:00  0:45 to the limit between breaks  lot fills in 1:00
     Sidney Foods     day 2 09:45  1:15 to the limit between breaks  dock closes in 0:15
 
+The last dock decides which plan is best, so the new one may serve an earlier dock later. When both plans are valid, each such dock has a line under the verdict:
+
+    The new plan starts work at Mill 10:00 later than the old one.
+
 It exits with 0 if there's a plan, 1 if the trip can't be made, 2 for bad input and 3 if output was lost, or 141 if a pipe's reader went away. A route of 1,000 places takes about a second.
 
 ## The input
@@ -53,6 +57,7 @@ The proofs cover every run that finishes. That the program finishes, without a p
 - The new itinerary is valid. It's checked again on every run, before it's printed.
 - If any choice of stops is valid, there's a new itinerary. No valid choice arrives a minute earlier, or arrives at the same time with fewer stops. That covers every stay in whole minutes, up to a day longer than the longest rest that can be asked for.
 - If the old itinerary is valid, there's a new one that arrives no later, and starts the last dock's work no later.
+- If both are valid, the docks that are listed as later are exactly those whose work starts later in the new one, each once, in route order and by the right number of minutes. Otherwise none is listed. Printing that list is only tested.
 - Every file of notes on the command line is read. Each lot after the start is taken to be full in just the hours that the notes with a matching name give, from all of those files. Turning a file's text into notes, and deciding which names match, are only tested.
 - The log is in order, and counts every minute exactly once, as what the truck is doing in that minute. Its totals for driving, working, waiting and resting are the itinerary's. The place that an entry names is only tested.
 - A trip that can be read is planned. One that can't exits with 2, and prints no plan.
@@ -62,7 +67,7 @@ The proofs cover every run that finishes. That the program finishes, without a p
 
 | What | How |
 |-|-|
-| The printed logs, margins, totals, arrival lines, faults and verdict | test/audit.py works out each line from the rules and the new plan's stops. It checks the built program on 400 random trips and on a route of 2,000 places, with the notes spread over three files |
+| The printed logs, margins, totals, arrival lines, faults, verdict and lines on later docks | test/audit.py works out each line from the rules and the new plan's stops. It checks the built program on 600 random trips and on a route of 2,000 places, with the notes spread over three files |
 | The Python planner, and the call to it | The same audit, which finds the old plan's stops by itself, and planners that fail, crash or hang, swapped into the built program |
 | Reading the trip and the notes, and matching names | The same audit, examples of good and bad input, damaged trip files, and names with each of Unicode's punctuation marks, letters, digits and symbols |
 | That an impossible trip names the first place that can't be reached | Examples |

@@ -101,3 +101,33 @@ fn earlier_of(take new_plan: NewPlan, old_plan: OldPlan) -> NewPlan {
   if new_plan is :found(ours) and ours.arrival() <= theirs.arrival() { return new_plan }
   :found(theirs)
 }
+
+// The new plan starts work at this place on the route so many minutes after the old one.
+pub data Delay { place: Size, minutes: Int }
+
+// The docks that the new plan serves later, in route order. There are none unless both are valid.
+pub fn Comparison.delays(self, trip: Trip) -> List<Delay> {
+  claim every delay: Delay { result.has(delay) == is_served_later(trip, self, delay) }
+  claim every at in 1..result.size { result[at - 1].place < result[at].place }
+
+  :found(ours) = @new_plan else return []
+  :valid(theirs) = @old_plan else return []
+  var delays = List<Delay>()
+  for at, place in trip.route {
+    minutes = ours.visits[at].starts_work() - theirs.visits[at].starts_work()
+    if place.site is :dock(_) and minutes > 0 { delays.push(Delay { place: at, minutes }) }
+  }
+
+  delays
+}
+
+spec fn is_served_later(trip: Trip, plans: Comparison, delay: Delay) -> Bool {
+  :found(ours) = plans.new_plan else return false
+  :valid(theirs) = plans.old_plan else return false
+  :dock(_) = trip.route.get(delay.place)?.site else return false
+  our_visit = ours.visits.get(delay.place) else return false
+  their_visit = theirs.visits.get(delay.place) else return false
+  delay.minutes > 0
+    and safety.arrives(our_visit) + our_visit.waiting
+      == safety.arrives(their_visit) + their_visit.waiting + delay.minutes
+}

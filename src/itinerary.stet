@@ -35,6 +35,8 @@ pub fn Visit.new(place: Place, from: Progress, resting: Stay) -> Visit {
 
 pub fn Visit.arrives(self) -> Time { @from.now + @driving }
 
+pub fn Visit.starts_work(self) -> Time { @arrives() + @waiting }
+
 pub fn Visit.duty_on_arrival(self) -> Duty { @from.duty.after_driving(@driving) }
 
 pub fn Visit.end(self, limits: Limits) -> Progress {

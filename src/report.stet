@@ -1,7 +1,7 @@
 // Writes both itineraries for the driver to read.
 import printf
 import unicode
-import ./comparison { Comparison, NewPlan, OldPlan }
+import ./comparison { Comparison, Delay, NewPlan, OldPlan }
 import ./daily { length_text, time_text }
 import ./itinerary { Fault, Itinerary }
 import ./logbook { Activity, Entry, Logbook }
@@ -11,7 +11,8 @@ import ./trip { Trip }
 pub fn text(trip: Trip, plans: Comparison) -> Text {
   old_part = "OLD PLAN\n{old_plan_text(trip, plans.old_plan)}"
   new_part = "NEW PLAN\n{new_plan_text(trip, plans.new_plan)}"
-  "{old_part}\n{new_part}\n{verdict(plans)}\n"
+  delays = plans.delays(trip).map(delay => delay_line(trip, delay))
+  "{old_part}\n{new_part}\n{verdict(plans)}\n{delays.join("")}"
 }
 
 fn name(trip: Trip, place: Size) -> Text { printf.replace_control_chars(trip.route[place].name) }
@@ -48,7 +49,7 @@ fn itinerary_text(trip: Trip, itinerary: Itinerary) -> Text {
   logbook = Logbook.of(itinerary.visits)
   totals = Activity.all.map(activity => "{length_text(logbook.total(activity))} {activity.name}")
   last = itinerary.visits.size - 1
-  work_starts = itinerary.arrival() + itinerary.visits[last].waiting
+  work_starts = itinerary.visits[last].starts_work()
   lines = [
     "Arrives at {name(trip, last)} on {time_text(itinerary.arrival())}."
       + " Work starts on {time_text(work_starts)}.",
@@ -97,4 +98,9 @@ fn verdict(plans: Comparison) -> Text {
   saved = theirs.arrival() - ours.arrival()
   if saved == 0 { return "Both plans are valid, and arrive at the same time." }
   "Both plans are valid. The new one arrives {length_text(saved)} earlier."
+}
+
+fn delay_line(trip: Trip, delay: Delay) -> Text {
+  "The new plan starts work at {name(trip, delay.place)} {length_text(delay.minutes)}"
+    + " later than the old one.\n"
 }

@@ -1,6 +1,8 @@
 import glue
+import ./daily { Stay }
 import ./old_planner { OldPlanner, OldStop }
 import ./samples { dock, lot, trip_at }
+import ./trip { Place }
 
 fn printed_lines() -> List<Text> {
   trip = trip_at("06:00", [lot("5:00"), dock("5:00", "17:00-18:00", max_wait: 0)])
@@ -36,4 +38,31 @@ test "the new plan is printed even if the old planner raises an error, or gives 
   lines = printed_lines()
   expect lines[1] == "None: the old planner went wrong: {reason}"
   expect lines[4] == "Arrives at Dock on day 1 17:00. Work starts on day 1 17:00."
+}
+
+// The lines under the verdict, when each plan leaves the start so many minutes late. The old one
+// then stops for an hour, so that the new one arrives first.
+fn delay_lines(first_dock: Place, old_stay: Stay, new_stay: Stay) -> List<Text> {
+  trip = trip_at("06:00", [first_dock, lot("1:00"), dock("1:00", "18:00-20:00")])
+  plans = Comparison {
+    old_plan: :valid(Itinerary.follow(trip, [old_stay, 0, 60, 0])),
+    new_plan: :found(Itinerary.follow(trip, [new_stay, 0, 0, 0])),
+  }
+
+  printed = text(trip, plans)
+  (_, some(from_verdict)) = printed.cut_text("Both plans are valid") else panic("no verdict")
+  from_verdict.lines()[1..].map(line => "{line}")
+}
+
+test "a dock is late by when its work starts, and not by when the truck reaches its gate" {
+  opens_at_half_past = dock("1:00", "07:30-12:00")
+  expect delay_lines(opens_at_half_past, 0, 30) == []
+  expect delay_lines(opens_at_half_past, 31, 0) == []
+  expect delay_lines(opens_at_half_past, 0, 31)
+    == ["The new plan starts work at Dock 0:01 later than the old one."]
+}
+
+test "a late dock's name can't send control characters to the terminal" {
+  expect delay_lines(Place { ..dock("1:00"), name: "Mill\u{1b}[2J" }, 0, 5)
+    == ["The new plan starts work at Mill\u{fffd}[2J 0:05 later than the old one."]
 }

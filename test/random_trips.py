@@ -52,7 +52,12 @@ def random_round(rng, hour):
         name, work = rng.choice(["Mill", "Store", f"Dock {at}"]), rng.randint(0, hour)
         route.append(Place(f"Lot {at}", rng.randint(0, 3 * hour), []))
         route.append(Place(name, rng.randint(0, 2 * hour), hours, True, work))
-    return replace(random_trip(rng, hour), route=route)
+    trip = replace(random_trip(rng, hour), route=route)
+
+    # A dock is usually later because a rest took a break's place, so this makes it a minute later.
+    if rng.random() < 0.5:
+        trip.limits.rest_length = trip.limits.break_length + 1
+    return trip
 
 
 kinds = [(random_trip, 60)] * 300 + [(random_trip, 4)] * 100
