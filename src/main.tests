@@ -469,3 +469,59 @@ test "no dock is compared with an old plan that isn't valid" with scenarios {
     expect run_command("trip notes") == CommandResult { stdout }
   })
 }
+
+test "a lot beside the dock where the shift ran out has none left" with scenarios {
+  with_tool(() => {
+    route = [
+      dock_json("Mill", "4:00", "06:00-18:00", "10:00"),
+      dock_json("Mill annex", "0:00", "00:00-24:00", "1:00"),
+      lot_json("Mill yard", "0:00"),
+      dock_json("Store", "2:00", "06:00-18:00", "1:00"),
+    ]
+
+    write_file("trip", trip_json("06:00", route))
+    plan = """
+      Arrives at Store on day 2 09:00. Work starts on day 2 09:00.
+
+      From           For  Doing
+      day 1 06:00   4:00  driving to Mill
+      day 1 10:00  10:00  working at Mill
+      day 1 20:00   1:00  working at Mill annex
+      day 1 21:00  10:00  resting at Mill yard
+      day 2 07:00   2:00  driving to Store
+      day 2 09:00   1:00  working at Store
+
+      Stop        Arrives      Driving margin                    Margin at the stop
+      Mill        day 1 10:00  4:00 to the limit between breaks  dock closes in 8:00
+      Mill annex  day 1 20:00  0:00 to the shift limit           dock is always open
+      Mill yard   day 1 21:00  none left under the shift limit   no notes on this lot
+      Store       day 2 09:00  6:00 to the limit between breaks  dock closes in 9:00
+
+      In all: 6:00 driving + 12:00 working + 0:00 waiting + 10:00 resting = 28:00
+      """
+
+    expect run_command("trip") == CommandResult { stdout: both_plans_are(plan) }
+  })
+}
+
+test "a driver who starts out of hours at the dock has none left" with scenarios {
+  with_tool(() => {
+    route = [dock_json("Store", "0:00", "06:00-18:00", "1:00")]
+
+    used = `, "used": {"shift": "9:00", "driving": "8:20", "driving_since_break": "8:20"}`
+    write_file("trip", trip_json("10:00", route, more: used))
+    plan = """
+      Arrives at Store on day 1 10:00. Work starts on day 1 10:00.
+
+      From          For  Doing
+      day 1 10:00  1:00  working at Store
+
+      Stop   Arrives      Driving margin                            Margin at the stop
+      Store  day 1 10:00  none left under the limit between breaks  dock closes in 8:00
+
+      In all: 0:00 driving + 1:00 working + 0:00 waiting + 0:00 resting = 1:00
+      """
+
+    expect run_command("trip") == CommandResult { stdout: both_plans_are(plan) }
+  })
+}
