@@ -33,6 +33,10 @@ pub fn compare(trip: Trip) -> Comparison {
     result.new_plan is :found(ours) and is_no_later(ours, theirs)
   }
 
+  // A valid one's duty clock is right, and the margins that are printed come from that.
+  claim if result.new_plan is :found(itinerary) { keeps_clock(trip, itinerary.visits) }
+  claim if result.old_plan is :valid(itinerary) { keeps_clock(trip, itinerary.visits) }
+
   old_plan = judge_old_plan(trip)
   new_plan = find_new_plan(trip)
   Comparison { old_plan, new_plan: earlier_of(new_plan, old_plan) }
@@ -70,6 +74,7 @@ fn judge_old_plan(trip: Trip) -> OldPlan {
 
 fn find_new_plan(trip: Trip) -> NewPlan {
   claim if result is :found(itinerary) { is_valid(trip, itinerary.visits) }
+  claim if result is :found(itinerary) { keeps_clock(trip, itinerary.visits) }
   claim is_best(trip, result)
 
   prove every other: Itinerary {

@@ -1,15 +1,36 @@
 // Puts into words how much there is to spare as a truck pulls in at a stop.
+import ./clock_proof { keeps_clock }
 import ./daily { Period, Time, length_text }
-import ./duty { Limits }
+import ./duty { Limit, Limits }
 import ./itinerary { Visit }
-import ./trip { Place }
+import ./safety
+import ./trip { Place, Trip }
+
+pub type DrivingMargin = within(limit: Limit, minutes: Int) | past(limit: Limit, minutes: Int)
+
+pub DrivingMargin is Shown {
+  fn text(self) -> Text {
+    match self {
+      :within(limit, minutes) => "{length_text(minutes)} to the {limit.title}"
+      :past(limit, minutes) => "{length_text(minutes)} past the {limit.title}"
+    }
+  }
+}
 
 // How much longer the driver could have driven, and which limit says so.
-pub fn driving_margin(visit: Visit, limits: Limits) -> Text {
+pub fn driving_margin(visit: Visit, limits: Limits) -> DrivingMargin {
   duty = visit.duty_on_arrival()
   limit = duty.tightest(limits)
   left = duty.left(limit, limits)
-  "{length_text(left.abs())} {if left < 0 { "past" } else { "to" }} the {limit.title}"
+  if left < 0 { :past(limit, -left) } else { :within(limit, left) }
+}
+
+// A valid itinerary never says that the driver is past a limit.
+pub proof fn valid_is_never_past(trip: Trip, visits: [Visit], at: Int) {
+  require keeps_clock(trip, visits), safety.is_valid(trip, visits), 0 <= at < visits.size
+  claim driving_margin(visits[at], trip.limits) is not :past(_, _)
+
+  clock_proof.clock_decides(trip, visits)
 }
 
 // How long it is until the lot fills, or the dock opens or closes.

@@ -13,7 +13,7 @@ test "the driving margin is under the tightest limit" {
     (Duty { shift: 725 }, "0:05 past the shift limit"),
   )
 
-  expect driving_margin(visit_at_noon(lot("2:00"), duty), usual_limits) == expected
+  expect driving_margin(visit_at_noon(lot("2:00"), duty), usual_limits).text() == expected
 }
 
 test "a place's margin is to its next change" {

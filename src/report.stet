@@ -84,7 +84,7 @@ fn margin_table(trip: Trip, itinerary: Itinerary) -> Text {
     rows.push([
       name(trip, at),
       time_text(visit.arrives()),
-      margins.driving_margin(visit, trip.limits),
+      margins.driving_margin(visit, trip.limits).text(),
       margins.place_margin(visit, place),
     ])
   }

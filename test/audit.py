@@ -273,6 +273,9 @@ def audit(trip, rng):
             assert saved > 0, "the old plan arrives first"
             verdict = f"Both plans are valid. The new one arrives {length(saved)} earlier."
 
+    valid_parts = printed if is_old_valid else new_part
+    assert " past the " not in valid_parts, "a valid plan says that it's past a limit"
+
     expected = [["OLD PLAN"], *old_rows, ["NEW PLAN"], *new_rows, [verdict], *delays]
     rows = [re.split("  +", line) for line in printed.splitlines() if line]
     for row, expected_row in zip_longest(rows, expected):
