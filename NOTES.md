@@ -20,13 +20,14 @@
 6. If there's a way to make the trip within these rules, I get the one that arrives first.
 7. A note counts for a lot whenever their names differ only in case, spacing or punctuation. Names that have matched before still match.
 8. When both plans are valid, I'm told of every dock whose work the new one starts later, even by a minute, and of no other.
+9. A valid plan never says that I'm past a limit.
 
 ## Other rules that a user would notice
 - A truck that got into a lot before it filled may stay through the full hours. Any truck may drive past a full lot.
 - The truck already has its space at the start, so a plan may leave later than `departs`, whatever the notes say. That time is logged as resting, and doesn't begin a rested driver's shift.
 - Rest that was taken before `departs` doesn't count toward a break or a rest, and stops at two lots never add up to one.
 - A plan may park for less than a break, if that's the best way to time a lot or a dock. Such a stop resets no clock.
-- Only driving can break a limit. Waiting and working may run past the end of a shift, so a valid plan's margin can say "past" a limit at a place that's 0:00 away.
+- Only driving can break a limit. Waiting and working may run past the end of a shift. At a place that's 0:00 from the one before, a driver who is over a limit has "none left under" it, in either plan. Exactly at the limit, the margin is still "0:00 to" it.
 - A truck leaves a dock as soon as the work is done. To allow sleeping there, list a lot 0:00 away from it.
 - Among plans that arrive first, one with the fewest stops is chosen, and leaving late counts as a stop. A margin may be 0:00.
 - Punctuation in a lot's name is every character that Unicode calls so, and these look-alikes: ʻ, ʼ, ´ and the backtick, the minus sign, and the combining overline and double underline. Names that are all punctuation match each other.

@@ -20,6 +20,8 @@ That prints [examples/plans.txt](examples/plans.txt). The old planner parks at a
     Cedar Rest Area  day 1 17:00  0:45 to the limit between breaks  lot fills in 1:00
     Sidney Foods     day 2 09:45  1:15 to the limit between breaks  dock closes in 0:15
 
+A driver who is out of hours may still use a lot or a dock that's 0:00 away. The margin there reads `none left under the shift limit`, or whichever limit it is.
+
 The last dock decides which plan is best, so the new one may serve an earlier dock later. When both plans are valid, each such dock has a line under the verdict:
 
     The new plan starts work at Mill 10:00 later than the old one.
@@ -58,6 +60,7 @@ The proofs cover every run that finishes. That the program finishes, without a p
 - If any choice of stops is valid, there's a new itinerary. No valid choice arrives a minute earlier, or arrives at the same time with fewer stops. That covers every stay in whole minutes, up to a day longer than the longest rest that can be asked for.
 - If the old itinerary is valid, there's a new one that arrives no later, and starts the last dock's work no later.
 - If both are valid, the docks that are listed as later are exactly those whose work starts later in the new one, each once, in route order and by the right number of minutes. Otherwise none is listed. Printing that list is only tested.
+- No driving margin in a valid itinerary is past a limit. A margin's minutes, the limit that it names and its wording are only tested.
 - Every file of notes on the command line is read. Each lot after the start is taken to be full in just the hours that the notes with a matching name give, from all of those files. Turning a file's text into notes, and deciding which names match, are only tested.
 - The log is in order, and counts every minute exactly once, as what the truck is doing in that minute. Its totals for driving, working, waiting and resting are the itinerary's. The place that an entry names is only tested.
 - A trip that can be read is planned. One that can't exits with 2, and prints no plan.

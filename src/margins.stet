@@ -1,28 +1,36 @@
 // Puts into words how much there is to spare as a truck pulls in at a stop.
-import ./clock_proof { keeps_clock }
+import ./clock_proof { clock_allows, keeps_clock }
 import ./daily { Period, Time, length_text }
 import ./duty { Limit, Limits }
 import ./itinerary { Visit }
 import ./safety
 import ./trip { Place, Trip }
 
-pub type DrivingMargin = within(limit: Limit, minutes: Int) | past(limit: Limit, minutes: Int)
+pub type DrivingMargin =
+  | within(limit: Limit, minutes: Int)
+  | past(limit: Limit, minutes: Int)
+  | none_left(Limit)  // The driver is out of hours, but didn't have to drive to get here.
 
 pub DrivingMargin is Shown {
   fn text(self) -> Text {
     match self {
       :within(limit, minutes) => "{length_text(minutes)} to the {limit.title}"
       :past(limit, minutes) => "{length_text(minutes)} past the {limit.title}"
+      :none_left(limit) => "none left under the {limit.title}"
     }
   }
 }
 
 // How much longer the driver could have driven, and which limit says so.
 pub fn driving_margin(visit: Visit, limits: Limits) -> DrivingMargin {
+  // It says "past" exactly when the drive to this place broke a limit.
+  claim (result is :past(_, _)) == not clock_allows(visit, limits)
+
   duty = visit.duty_on_arrival()
   limit = duty.tightest(limits)
   left = duty.left(limit, limits)
-  if left < 0 { :past(limit, -left) } else { :within(limit, left) }
+  if left >= 0 { return :within(limit, left) }
+  if visit.driving == 0 { :none_left(limit) } else { :past(limit, -left) }
 }
 
 // A valid itinerary never says that the driver is past a limit.

@@ -16,6 +16,21 @@ test "the driving margin is under the tightest limit" {
   expect driving_margin(visit_at_noon(lot("2:00"), duty), usual_limits).text() == expected
 }
 
+test "a driver who is out of hours has none left at a place that's 0:00 away" {
+  (duty, expected) = each(
+    (Duty { shift: 840 }, "0:00 to the shift limit"),
+    (Duty { shift: 841 }, "none left under the shift limit"),
+    (Duty { shift: 841, driving: 662 }, "none left under the driving limit"),
+    (
+      Duty { shift: 481, driving: 481, driving_since_break: 481 },
+      "none left under the limit between breaks",
+    ),
+  )
+
+  place = each(lot("0:00"), dock("0:00"))
+  expect driving_margin(visit_at_noon(place, duty), usual_limits).text() == expected
+}
+
 test "a place's margin is to its next change" {
   (place, expected) = each(
     (lot("2:00"), "no notes on this lot"),

@@ -21,6 +21,16 @@ test "an old itinerary that isn't valid says why" {
   expect lines.last() == "Only the new plan is valid."
 }
 
+test "an old itinerary that drives past a limit says so just where it drove" {
+  OldPlanner.stops.answer_next(:ok(:stops([])))
+  trip = trip_at("06:00", [lot("5:00"), dock("4:00"), dock("0:00")])
+  lines = text(trip, comparison.compare(trip)).lines().map(line => "{line}")
+  expect lines.filter(line => line.starts_with("Dock")).first_items(2) == [
+    "Dock  day 1 15:00  1:00 past the limit between breaks        dock is always open",
+    "Dock  day 1 16:00  none left under the limit between breaks  dock is always open",
+  ]
+}
+
 test "an old itinerary that parks at a dock says so" {
   stops = [OldStop { place: 1, minutes: 90 }, OldStop { place: 2, minutes: 1 }]
   OldPlanner.stops.answer_next(:ok(:stops(stops)))

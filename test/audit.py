@@ -194,6 +194,8 @@ def follow(trip, stops):
 
         if place is not trip.route[0] and (place.is_dock or stay > 0):
             margin = f"{length(abs(left))} {'past' if left < 0 else 'to'} the {limit}"
+            if left < 0 and place.drive == 0:
+                margin = f"none left under the {limit}"
             margins.append([name, moment(arrived.now), margin, place_margin(place, arrived.now)])
 
         spent = {"driving": place.drive, "waiting": wait, "working": place.work, "resting": stay}

@@ -76,7 +76,9 @@ phrases = [
     "to the driving limit",
     "to the shift limit",
     "to the limit between breaks",
-    "past the shift limit",
+    "none left under the driving limit",
+    "none left under the shift limit",
+    "none left under the limit between breaks",
     "lot fills in",
     "lot is FULL",
     "no notes on this lot",
