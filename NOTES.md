@@ -1,15 +1,7 @@
 # Notes
 
 ## Open questions about the spec
-- **What if the old itinerary breaks a rule?** The spec has both itineraries printed, and also says that none parks at a full lot, which the old planner does. The old one is printed for comparison, marked NOT VALID with its first fault. It's never offered as the plan.
-- **Is this the truckers' real planner?** Its code wasn't supplied, so python/last_lot.py was written from the spec's description. To use the real one, change the glue in src/old_planner.py.
-- **Is "arrival" at the gate, or when unloading starts?** It's at the last dock's gate. An earlier arrival never makes the unloading later. A dock's `max_wait` keeps a plan from spending the night at its gate.
-- **Do the docks before the last count as arrivals?** Not here. A plan may serve one later than a valid old itinerary does, even a day later, if that makes the last arrival earlier or saves a stop. A line under the verdict says so. Docks have no due dates.
-- **Should a note that matches no lot on the route be reported?** It's ignored without a word, since pooled notes cover other routes too. So is a misspelled one, such as "Lowe's" for "Love's", and a plan may then park at that lot while it's full. The report could list names that nearly match.
-- **Should a plan keep a cushion?** It keeps none, so it may pull into a lot in the minute that it clears. The margin then says how long until the lot fills again, and not that a minute earlier it was full.
-- **Which limits are there?** Driving in a shift, the shift's length, driving between breaks, a break's length and a rest's length. There's no weekly limit, and a rest can't be split.
-- **Does time at a dock count as a break?** Some laws allow that and some don't, so here it doesn't. Only time parked at the start or at a lot counts.
-- **Do hours differ by weekday or time zone?** Not here. Every day has the same hours, and every time is on one clock that never changes.
+None.
 
 ## Rules that must always hold
 1. A plan never has me drive past the limits that I gave, or cut a break or a rest short.
@@ -24,7 +16,7 @@
 
 ## Other rules that a user would notice
 - A truck that got into a lot before it filled may stay through the full hours. Any truck may drive past a full lot.
-- The truck already has its space at the start, so a plan may leave later than `departs`, whatever the notes say. That time is logged as resting, and doesn't begin a rested driver's shift.
+- A plan may leave later than `departs`. That time is logged as resting, and doesn't begin a rested driver's shift.
 - Rest that was taken before `departs` doesn't count toward a break or a rest, and stops at two lots never add up to one.
 - A plan may park for less than a break, if that's the best way to time a lot or a dock. Such a stop resets no clock.
 - Only driving can break a limit. Waiting and working may run past the end of a shift. At a place that's 0:00 from the one before, a driver who is over a limit has "none left under" it, in either plan. Exactly at the limit, the margin is still "0:00 to" it.
@@ -33,5 +25,19 @@
 - Punctuation in a lot's name is every character that Unicode calls so, and these look-alikes: ʻ, ʼ, ´ and the backtick, the minus sign, and the combining overline and double underline. Names that are all punctuation match each other.
 - Invisible characters and the style of a letter or a digit don't count either, so "⑴" is "1". Accents do. Case follows Unicode's default rules, so the Turkish İ and ı aren't i.
 - Names are printed as the trip gives them. Notes on lots that aren't on the route, and other columns, are ignored.
-- A note that can't be read, or an unknown field in the trip, stops the run. So does a quoted cell that has a line break and as many commas as a row, since two ditto marks (") would hide a note that way.
-- If the old planner is stranded, raises an error, crashes, takes over 10 seconds or gives stops that aren't whole minutes along the route, the output says so and the new plan is still printed.
+- A note that can't be read, or an unknown field in the trip, stops the run.
+- If the old planner is stranded, raises an error, crashes, runs out of time or gives stops that aren't whole minutes along the route, the output says so and the new plan is still printed.
+
+### The owner's decisions
+- **An old itinerary that breaks a rule is still printed,** for comparison, marked NOT VALID with its first fault. It's never offered as the plan.
+- **The old planner is python/last_lot.py,** which was written from the spec's description, since the truckers' code wasn't supplied. To use the real one, change the glue in src/old_planner.py.
+- **The old planner gets 10 seconds.**
+- **Arrival is at the last dock's gate.** An earlier arrival never makes the unloading later. A dock's `max_wait` keeps a plan from spending the night at its gate.
+- **The docks before the last don't count as arrivals,** and have no due dates. A plan may serve one later than a valid old itinerary does, even a day later, if that makes the last arrival earlier or saves a stop. A line under the verdict says so.
+- **A note that matches no lot on the route is ignored without a word,** since pooled notes cover other routes too. So is a misspelled one, such as "Lowe's" for "Love's", and a plan may then park at that lot while it's full.
+- **A quoted cell that may hide a note stops the run.** That's one with a line break and as many commas as a row, which is what two ditto marks (") make.
+- **A plan may rest at the start whatever the notes say,** since the truck already has its space there.
+- **A plan keeps no cushion,** so it may pull into a lot in the minute that it clears. The margin then says how long until the lot fills again, and not that a minute earlier it was full.
+- **The only limits** are driving in a shift, the shift's length, driving between breaks, a break's length and a rest's length. There's no weekly limit, and a rest can't be split.
+- **Time at a dock isn't a break.** Only time parked at the start or at a lot counts.
+- **Every day has the same hours,** and every time is on one clock that never changes.

@@ -45,7 +45,7 @@ The first file is the trip, like [examples/trip.json](examples/trip.json).
 | a dock's `open`, `work` | A list of the hours in which work can start, and how long it takes |
 | a dock's `max_wait` (optional) | How long a truck may wait for it to open. Without it, a plan may wait at the gate all night |
 
-Any further files are the pooled notes, like [examples/lots.csv](examples/lots.csv), with the columns `lot` and `full`. A lot is full whenever any note says so. One with no notes is taken to have room, and its margin says "no notes on this lot".
+Any further files are the pooled notes, like [examples/lots.csv](examples/lots.csv), with the columns `lot` and `full`. A note gives one period, so put a second one on a line of its own. A lot is full whenever any note says so. One with no notes is taken to have room, and its margin says "no notes on this lot".
 
 Case, spacing and punctuation don't count in a lot's name, so `St Paul I80` is `St. Paul (I-80)`. Letters, digits and symbols such as `+` do, so `Lowe's #12`, `Love's #21` and `Love's` aren't `Love's #12`. That has two limits:
 - A note with any other misspelling is ignored without a warning, and a plan may then park at that lot while it's full.
