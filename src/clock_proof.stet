@@ -14,6 +14,12 @@ pub spec fn ticks(visit: Visit, next: Duty, limits: Limits) -> Bool {
     and next.driving == (if is_rest { 0 } else { had.driving + visit.driving })
     and next.driving_since_break
       == (if is_break { 0 } else { had.driving_since_break + visit.driving })
+    and next.weekly
+      == if limits.weekly is some(limit) and visit.resting < limit.restart_length {
+        had.weekly + visit.driving + visit.waiting + visit.working
+      } else {
+        0
+      }
 }
 
 pub spec fn keeps_clock(trip: Trip, visits: [Visit]) -> Bool {
@@ -27,7 +33,12 @@ pub spec fn clock_allows(visit: Visit, limits: Limits) -> Bool {
   visit.driving == 0
     or (had.driving + visit.driving <= limits.driving
       and had.driving_since_break + visit.driving <= limits.driving_between_breaks
-      and had.shift + visit.driving <= limits.shift)
+      and had.shift + visit.driving <= limits.shift
+      and if limits.weekly is some(limit) {
+        had.weekly + visit.driving <= limit.on_duty
+      } else {
+        true
+      })
 }
 
 // The first visit after the latest stop of `length` that's before visit `at`.

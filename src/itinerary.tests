@@ -1,4 +1,4 @@
-import ./samples { dock, lot, minutes, trip_at }
+import ./samples { dock, lot, minutes, trip_at, trip_with_left }
 
 fn fault(trip: Trip, rests: [Stay]) -> (Size, Fault)? {
   Itinerary.follow(trip, rests).first_fault(trip)
@@ -49,4 +49,18 @@ test "a dock is no place to park, and may limit the wait" {
   expect fault(trip, [60, 0]) is none
   expect fault(trip, [59, 0]) == (1, :waits_too_long)
   expect fault(trip, [60, 1]) == (1, :parks_at_dock)
+}
+
+test "waiting and working use up the week, and a drive may end on its last minute" {
+  trip = trip_with_left("8:00", "05:00", [dock("1:00", "09:00-17:00", "2:00"), dock("5:00")])
+  expect fault(trip, [180, 0, 0]) is none
+  expect fault(trip, [179, 0, 0]) == (2, :over_limit(:weekly))
+}
+
+test "a restart is one whole stay, at the start or at a lot" {
+  trip = trip_with_left("1:00", "06:00", [lot("1:00"), lot("0:00"), dock("1:00")])
+  restart = minutes("34:00")
+  expect fault(trip, [restart, 0, 0, 0]) is none
+  expect fault(trip, [0, 0, restart, 0]) is none
+  expect fault(trip, [0, restart - 1, restart - 1, 0]) == (3, :over_limit(:weekly))
 }

@@ -26,9 +26,7 @@ pub fn driving_margin(visit: Visit, limits: Limits) -> DrivingMargin {
   // It says "past" exactly when the drive to this place broke a limit.
   claim (result is :past(_, _)) == not clock_allows(visit, limits)
 
-  duty = visit.duty_on_arrival()
-  limit = duty.tightest(limits)
-  left = duty.left(limit, limits)
+  (limit, left) = visit.duty_on_arrival().tightest(limits)
   if left >= 0 { return :within(limit, left) }
   if visit.driving == 0 { :none_left(limit) } else { :past(limit, -left) }
 }

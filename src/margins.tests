@@ -1,6 +1,6 @@
 import ./duty { Duty }
 import ./itinerary { Progress }
-import ./samples { dock, lot, minutes, usual_limits }
+import ./samples { dock, lot, minutes, usual_limits, weekly_limits }
 
 fn visit_at_noon(place: Place, duty: Duty = Duty {}) -> Visit {
   Visit(place, Progress { now: minutes("12:00"), duty }, 0)
@@ -29,6 +29,17 @@ test "a driver who is out of hours has none left at a place that's 0:00 away" {
 
   place = each(lot("0:00"), dock("0:00"))
   expect driving_margin(visit_at_noon(place, duty), usual_limits).text() == expected
+}
+
+test "the weekly limit has each kind of margin" {
+  (used, drive, expected) = each(
+    ("68:00", "2:00", "0:00 to the weekly limit"),
+    ("68:01", "2:00", "0:01 past the weekly limit"),
+    ("70:01", "0:00", "none left under the weekly limit"),
+  )
+
+  visit = visit_at_noon(lot(drive), Duty { weekly: minutes(used) })
+  expect driving_margin(visit, weekly_limits).text() == expected
 }
 
 test "a place's margin is to its next change" {

@@ -12,10 +12,14 @@ def old_place(place):
             return last_lot.Dock(place.drive, hours, dock.work)
 
 
+def without_weekly(record):
+    return {name: value for name, value in record._asdict().items() if name != "weekly"}
+
+
 def stops(trip):
     route = [old_place(place) for place in trip.route]
-    clock = last_lot.Clock(trip.departs, **trip.duty._asdict())
-    limits = last_lot.Limits(**trip.limits._asdict())
+    clock = last_lot.Clock(trip.departs, **without_weekly(trip.duty))
+    limits = last_lot.Limits(**without_weekly(trip.limits))
     try:
         return OldAnswer.stops([OldStop(*stop) for stop in last_lot.plan(route, clock, limits)])
     except last_lot.Stranded as stranded:

@@ -1,7 +1,7 @@
 import ./duty { Duty }
 import ./itinerary { Itinerary }
 import ./model
-import ./samples { dock, lot, trip_at }
+import ./samples { dock, lot, trip_at, trip_with_left }
 
 test "it stops at the last lot within reach, even if that's full" {
   route = [lot("7:00"), lot("1:00"), lot("2:00"), lot("1:00", "00:00-24:00"), dock("1:00")]
@@ -20,6 +20,10 @@ test "it rests before leaving if the driver is out of hours" {
 test "a break before leaving doesn't begin a rested driver's shift" {
   route = [dock("1:00", "12:30-14:00"), dock("1:00")]
   expect old_rests(trip_at("00:00", route)) == [30, 0, 0]
+}
+
+test "it isn't told of the weekly limit" {
+  expect old_rests(trip_with_left("1:00", "06:00", [lot("1:00"), dock("1:00")])) == [0, 0, 0]
 }
 
 test "it says where it's stranded" {

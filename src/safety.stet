@@ -12,6 +12,7 @@ pub spec fn is_valid(trip: Trip, visits: [Visit]) -> Bool {
       visits, trip.duty.driving_since_break, limits.break_length, limits.driving_between_breaks,
     )
     and shifts_within(trip, visits)
+    and weeks_within(trip, visits)
     and every at in 0..visits.size { stops_lawfully(trip.route[at], visits[at]) }
 }
 
@@ -88,6 +89,24 @@ pub spec fn shifts_within(trip: Trip, visits: [Visit]) -> Bool {
           and is_on_duty(trip, visits, first)
           and has_no_stop(visits, first, last, trip.limits.rest_length) {
         arrives(visits[last]) - on_duty_from(trip, visits, first) <= trip.limits.shift
+      }
+    }
+  }
+}
+
+// The time on duty in visits[first..end], with what was `already` used if that's from the start.
+pub spec fn time_on_duty(visits: [Visit], already: Int, first: Int, end: Int) -> Int {
+  visits[first..end].sum(visit => visit.driving + visit.waiting + visit.working)
+    + if first == 0 { already } else { 0 }
+}
+
+// Any stretch that has no restart, and ends in a drive, has at most the weekly limit on duty.
+pub spec fn weeks_within(trip: Trip, visits: [Visit]) -> Bool {
+  weekly = trip.limits.weekly else return true
+  every last in 0..visits.size {
+    every first in 0..=last {
+      if visits[last].driving > 0 and has_no_stop(visits, first, last, weekly.restart_length) {
+        time_on_duty(visits, trip.duty.weekly, first, last) + visits[last].driving <= weekly.on_duty
       }
     }
   }

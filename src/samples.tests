@@ -1,6 +1,6 @@
 // Short ways to write a trip in a test.
 import ./daily { Length, Minutes, Period, TimeOfDay }
-import ./duty { Duty, Limits }
+import ./duty { Duty, Limits, WeeklyLimit }
 import ./trip { Dock, Place, Trip }
 
 pub const usual_limits = Limits {
@@ -9,6 +9,11 @@ pub const usual_limits = Limits {
   driving_between_breaks: 8 * 60,
   break_length: 30,
   rest_length: 10 * 60,
+}
+
+pub const weekly_limits = Limits {
+  ..usual_limits,
+  weekly: WeeklyLimit { on_duty: 70 * 60, restart_length: 34 * 60 },
 }
 
 pub fn minutes(text: Str) -> Minutes { (Length.read(text) else panic("not a length")).minutes }
@@ -38,5 +43,13 @@ pub fn trip_at(departs: Str, places: [Place], duty: Duty = Duty {}) -> Trip {
     limits: usual_limits,
     duty,
     route: [lot("0:00")] + places,
+  }
+}
+
+// The same with a limit of 70 hours a week, of which so many are left.
+pub fn trip_with_left(left: Str, departs: Str, places: [Place]) -> Trip {
+  Trip {
+    ..trip_at(departs, places, Duty { weekly: 70 * 60 - minutes(left) }),
+    limits: weekly_limits,
   }
 }
