@@ -10,7 +10,7 @@ pub type MinuteOfDay = Int where 0 <= it < day
 // A length of time that the user gave. The longest is 9999:59.
 pub type Minutes = Int where 0 <= it < 10_000 * 60
 
-// How long a truck stays parked, which may be up to a day more than the longest rest.
+// How long a truck stays parked, which may be up to a day more than the longest rest or restart.
 pub type Stay = Int where 0 <= it < stay_limit
 
 pub const stay_limit = 10_000 * 60 + day

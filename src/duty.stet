@@ -21,6 +21,9 @@ pub fn Limits.is_restart(self, stay: Int) -> Bool {
   @weekly is some(limit) and stay >= limit.restart_length
 }
 
+// The length of the stop that resets every clock.
+pub fn Limits.longest_stop(self) -> Minutes { @weekly?.restart_length else @rest_length }
+
 // A shift begins with the first minute on duty, so a rested driver has only `weekly` on the clock.
 pub data Duty { shift: Int = 0, driving: Int = 0, driving_since_break: Int = 0, weekly: Int = 0 }
   where 0 <= driving_since_break <= driving <= shift, weekly >= 0

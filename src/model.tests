@@ -3,7 +3,7 @@
 // hours. A short trip's tick is a minute, and the model only looks an hour ahead.
 import random
 import ./daily { Period, day }
-import ./duty { Duty, Limits }
+import ./duty { Duty, Limits, WeeklyLimit }
 import ./trip { Dock, Place, Trip }
 
 pub const long_tick = 120
@@ -126,10 +126,29 @@ pub fn random_short_trip(seed: u64) -> Trip {
   Trip { departs, limits, duty, route }
 }
 
+// The same trip with a weekly limit that it may well run into. Its lengths are multiples of `tick`.
+pub fn with_weekly_limit(trip: Trip, seed: u64, tick: Int) -> Trip {
+  var rng = random.new(seed +% 1_000_000)
+  driving = trip.limits.driving / tick
+  weekly = WeeklyLimit {
+    on_duty: between(edit rng, driving / 2, 2 * driving) * tick,
+    restart_length: trip.limits.rest_length + between(edit rng, 0, 14) * tick,
+  }
+
+  duty = Duty { ..trip.duty, weekly: trip.duty.driving + between(edit rng, 0, driving) * tick }
+  Trip { ..trip, limits: Limits { ..trip.limits, weekly }, duty }
+}
+
 // The model takes steps of `tick`, and gives up on a truck that isn't there by `deadline`.
 pub data Effort { tick: Int, deadline: Int = Int.max_value() }
 
-data Driver { now: Int, shift_began: Int?, driven: Int, driven_since_break: Int }
+data Driver {
+  now: Int,
+  shift_began: Int?,
+  driven: Int,
+  driven_since_break: Int,
+  since_restart: Int,
+}
 
 // For each minute of the day, whether it's in these hours.
 fn timetable(hours: [Period]) -> List<Bool> {
@@ -142,20 +161,22 @@ fn timetable(hours: [Period]) -> List<Bool> {
 }
 
 // Spends a tick on duty, and returns when the shift began.
-fn Driver.work(edit self, tick: Int) -> Int {
+fn Driver.work(edit self, limits: Limits, tick: Int) -> Int {
   began = @shift_began else @now
   @shift_began = began
   @now += tick
+  if limits.weekly is not none { @since_restart += tick }
   began
 }
 
 fn Driver.drive(edit self, minutes: Int, limits: Limits, tick: Int) -> Bool {
   for _ in 0..minutes / tick {
-    began = @work(tick)
+    began = @work(limits, tick)
     @driven += tick
     @driven_since_break += tick
     if @now - began > limits.shift or @driven > limits.driving { return false }
     if @driven_since_break > limits.driving_between_breaks { return false }
+    if limits.weekly is some(weekly) and @since_restart > weekly.on_duty { return false }
   }
 
   true
@@ -172,21 +193,23 @@ fn ways_to_leave(
   (arrived, tick) = (driver.now, effort.tick)
   match place.site {
     :dock(dock) => {
-      while not is_listed[driver.now % day] { _ = driver.work(tick) }
+      while not is_listed[driver.now % day] { _ = driver.work(limits, tick) }
       if dock.max_wait is some(longest) and driver.now - arrived > longest { return [] }
-      for _ in 0..dock.work / tick { _ = driver.work(tick) }
+      for _ in 0..dock.work / tick { _ = driver.work(limits, tick) }
       [(driver, 0)]
     }
     :lot(_) => {
       var ways: List<(Driver, Int)> = [(driver, 0)]
       if is_listed[arrived % day] { return ways }
-      while driver.now <= min(arrived + limits.rest_length + day, effort.deadline) {
+      restart_length = limits.weekly?.restart_length else limits.rest_length
+      while driver.now <= min(arrived + restart_length + day, effort.deadline) {
         driver.now += tick
         if driver.now - arrived >= limits.break_length { driver.driven_since_break = 0 }
         if driver.now - arrived >= limits.rest_length {
           driver = Driver { ..driver, shift_began: none, driven: 0 }
         }
 
+        if driver.now - arrived >= restart_length { driver.since_restart = 0 }
         ways.push((driver, 1))
       }
 
@@ -202,6 +225,7 @@ pub fn best(trip: Trip, effort: Effort) -> (Int, Int)? {
     shift_began: if trip.duty.shift > 0 { trip.departs - trip.duty.shift } else { none },
     driven: trip.duty.driving,
     driven_since_break: trip.duty.driving_since_break,
+    since_restart: trip.duty.weekly,
   }
 
   var fewest_stops = Map.of_pairs([(start, 0)]), arrivals = List<(Int, Int)>()

@@ -13,6 +13,7 @@ pub spec data Truck {
   shift: Int,
   driving: Int,
   driving_since_break: Int,
+  weekly: Int,
   stop_count: Int,
 }
 
@@ -23,6 +24,7 @@ pub spec fn truck_at(progress: Progress, stop_count: Int) -> Truck {
     shift: duty.shift,
     driving: duty.driving,
     driving_since_break: duty.driving_since_break,
+    weekly: duty.weekly,
     stop_count,
   }
 }
@@ -45,6 +47,7 @@ pub spec fn Truck.served(self, place: Place) -> Truck {
     shift: @shift + spent,
     driving: @driving + place.drive,
     driving_since_break: @driving_since_break + place.drive,
+    weekly: @weekly + spent,
     stop_count: @stop_count,
   }
 }
@@ -56,6 +59,7 @@ pub spec fn Truck.parked(self, stay: Int, limits: Limits) -> Truck {
     shift: if is_rest or @shift <= 0 { 0 } else { @shift + stay },
     driving: if is_rest { 0 } else { @driving },
     driving_since_break: if stay >= limits.break_length { 0 } else { @driving_since_break },
+    weekly: if limits.weekly is some(limit) and stay < limit.restart_length { @weekly } else { 0 },
     stop_count: @stop_count + if stay > 0 { 1 } else { 0 },
   }
 }
@@ -65,7 +69,8 @@ pub spec fn Truck.can_visit(self, place: Place, stay: Int, limits: Limits) -> Bo
   is_in_reach = place.drive == 0
     or (@driving + place.drive <= limits.driving
       and @driving_since_break + place.drive <= limits.driving_between_breaks
-      and @shift + place.drive <= limits.shift)
+      and @shift + place.drive <= limits.shift
+      and if limits.weekly is some(limit) { @weekly + place.drive <= limit.on_duty } else { true })
   is_in_reach and match place.site {
     :lot(full) => stay == 0 or not daily.is_within(full, arrives.floor_mod(day))
     :dock(dock) => stay == 0
@@ -79,10 +84,11 @@ pub spec fn Truck.beats(self, other: Truck) -> Bool {
     and @shift <= other.shift
     and @driving <= other.driving
     and @driving_since_break <= other.driving_since_break
+    and @weekly <= other.weekly
     and (@now < other.now or (@now == other.now and @stop_count <= other.stop_count))
 }
 
-// The truck if it stays parked for longer, and gets no break or rest by that.
+// The truck if it stays parked for longer, and gets no break, rest or restart by that.
 pub spec fn Truck.lingering(self, minutes: Int) -> Truck {
   Truck { ..self, now: @now + minutes, shift: if @shift <= 0 { 0 } else { @shift + minutes } }
 }

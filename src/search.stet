@@ -32,6 +32,7 @@ fn Candidate.beats(self, other: Candidate) -> Bool {
   ours.shift <= theirs.shift
     and ours.driving <= theirs.driving
     and ours.driving_since_break <= theirs.driving_since_break
+    and ours.weekly <= theirs.weekly
     and (@progress.now, @stop_count) <= (other.progress.now, other.stop_count)
 }
 
@@ -91,7 +92,7 @@ fn Frontier.add_stays(
   spec truck = arrival.truck().served(trip.route[at])
   proved require @allows_lingering() and are_alike(shortest, end, trip.limits)
   proved require @covers(truck.parked(end, trip.limits))
-    or (shortest >= trip.limits.rest_length and end == shortest + day)
+    or (shortest >= trip.limits.longest_stop() and end == shortest + day)
   claim @allows_lingering() and @includes(old self)
   claim every stay in shortest..=end { @covers(truck.parked(stay, trip.limits)) }
 
@@ -168,6 +169,7 @@ fn departures(arrivals: [Arrival], at: Size, trip: Trip) -> Frontier {
   // for a shorter stop, a later arrival tends to have used less of its shift.
   var frontier = Frontier()
   Limits { break_length, rest_length, .. } = trip.limits
+  longest_stop = trip.limits.longest_stop()
   prove every arrival in arrivals {
     if arrival.can_park(trip, at) { parking.has(arrival) }
   }
@@ -176,14 +178,16 @@ fn departures(arrivals: [Arrival], at: Size, trip: Trip) -> Frontier {
     invariant frontier.is_real(trip, at + 1) and frontier.allows_lingering()
     invariant every done in parking[..index] { frontier.covers_stays(done, trip, at, rest_length) }
 
-    frontier.add_stays(arrival, at, rest_length, rest_length + day, trip)
+    frontier.add_stays(arrival, at, longest_stop, longest_stop + day, trip)
     proof longer_stays_are_covered(
       frontier,
       arrival.truck().served(trip.route[at]),
-      rest_length,
+      longest_stop,
       daily.stay_limit,
       trip.limits,
     )
+
+    frontier.add_stays(arrival, at, rest_length, longest_stop, trip)
   }
 
   for index, arrival in reverse parking {

@@ -1,7 +1,7 @@
 import ./duty { Duty }
 import ./itinerary { Itinerary }
 import ./model
-import ./samples { dock, lot, minutes, trip_at }
+import ./samples { dock, lot, minutes, trip_at, trip_with_left }
 
 test "a short trip has no stops" {
   expect best_rests(trip_at("06:00", [lot("4:00"), dock("4:00")])) == [0, 0, 0]
@@ -59,6 +59,16 @@ test "it names the first place that can't be reached" {
   expect best_rests(trip_at("06:00", always_full)) fails Unreachable { place: 2 }
 }
 
+test "it restarts before the week runs out, if that's the last lot with room" {
+  route = [lot("2:00"), lot("5:00", "00:00-24:00"), dock("3:00")]
+  expect best_rests(trip_with_left("9:59", "06:00", route)) == [0, minutes("34:00"), 0, 0]
+}
+
+test "it leaves late, so that a wait at a dock doesn't use up the week" {
+  route = [dock("1:00", "09:00-17:00", "2:00"), dock("5:00")]
+  expect best_rests(trip_with_left("8:00", "05:00", route)) == [180, 0, 0]
+}
+
 // The search's arrival and count of stops.
 fn outcome(trip: Trip) -> (Int, Int)? {
   rests = best_rests(trip) catch _ { return none }
@@ -95,4 +105,34 @@ test "it's right to the minute on short trips" {
   }
 
   expect with_several_stops > 200 and too_late > 50
+}
+
+test "it keeps a weekly limit as well as trying every stay does" {
+  set_time_limit(120s)
+  var held_up = 0
+  for seed in 0..500 {
+    unlimited = model.random_trip(u64(seed))
+    trip = model.with_weekly_limit(unlimited, u64(seed), model.long_tick)
+    expected = model.best(trip, model.Effort { tick: model.long_tick })
+    expect (seed, outcome(trip)) == (seed, expected)
+    if expected is not none and expected != outcome(unlimited) { held_up += 1 }
+  }
+
+  expect held_up > 100
+}
+
+test "it keeps a weekly limit to the minute on short trips" {
+  set_time_limit(120s)
+  var held_up = 0
+  for seed in 0..500 {
+    unlimited = model.random_short_trip(u64(seed))
+    trip = model.with_weekly_limit(unlimited, u64(seed), 1)
+    deadline = trip.departs + model.short_trip_length
+    expected = model.best(trip, model.Effort { tick: 1, deadline })
+    in_time = if outcome(trip) is some(found) and found.0 <= deadline { found } else { none }
+    expect (seed, in_time) == (seed, expected)
+    if expected is not none and expected != outcome(unlimited) { held_up += 1 }
+  }
+
+  expect held_up > 50
 }

@@ -101,11 +101,12 @@ spec fn Frontier.covers_stays(self, arrival: Arrival, trip: Trip, at: Int, short
   }
 }
 
-// The stays in shortest..end are all rests, all breaks or all too short to be either.
+// The stays in shortest..end are all restarts, all rests, all breaks or all too short to be any.
 spec fn are_alike(shortest: Int, end: Int, limits: Limits) -> Bool {
   0 < shortest <= end
     and not shortest < limits.break_length < end
     and not shortest < limits.rest_length < end
+    and not shortest < limits.longest_stop() < end
 }
 
 proof fn longer_stays_are_covered(
