@@ -153,11 +153,19 @@ fn dock_json(name: Str, drive: Str, open: Str, work: Str, more: Str = "") -> Tex
     """
 }
 
-fn trip_json(departs: Str, route: [Text], between_breaks: Str = "8:00", more: Str = "") -> Text {
+fn trip_json(
+  departs: Str,
+  route: [Text],
+  between_breaks: Str = "8:00",
+  more: Str = "",
+  weekly: Str? = none,
+) -> Text {
+  weekly_limit =
+    weekly.map(hours => ", \"weekly\": \"{hours}\", \"restart_length\": \"34:00\"") else ""
   """
     \{"start": "Yard", "departs": "{departs}",
       "limits": \{"driving": "11:00", "shift": "14:00", "driving_between_breaks": "{between_breaks}",
-        "break_length": "0:30", "rest_length": "10:00"},
+        "break_length": "0:30", "rest_length": "10:00"{weekly_limit}},
       "route": [{route.join(", ")}]{more}}
     """
 }
@@ -523,5 +531,114 @@ test "a driver who starts out of hours at the dock has none left" with scenarios
       """
 
     expect run_command("trip") == CommandResult { stdout: both_plans_are(plan) }
+  })
+}
+
+test "the new plan restarts where the old one drives past the weekly limit" with scenarios {
+  with_tool(() => {
+    route = [
+      lot_json("Cedar", "7:00"),
+      lot_json("Big Oak", "3:00"),
+      dock_json("Sidney", "7:00", "00:00-24:00", "1:00"),
+    ]
+
+    used = `, "used": {"weekly": "4:00"}`
+    write_file("trip", trip_json("06:00", route, more: used, weekly: "14:00"))
+    write_file("notes", "lot,full\nCedar,12:00-22:00\nBig Oak,18:00-05:00\n")
+    stdout = """
+      OLD PLAN
+      NOT VALID: it parks at Cedar when that's listed as full.
+      Arrives at Sidney on day 2 09:30. Work starts on day 2 09:30.
+
+      From           For  Doing
+      day 1 06:00   7:00  driving to Cedar
+      day 1 13:00   0:30  resting at Cedar
+      day 1 13:30   3:00  driving to Big Oak
+      day 1 16:30  10:00  resting at Big Oak
+      day 2 02:30   7:00  driving to Sidney
+      day 2 09:30   1:00  working at Sidney
+
+      Stop     Arrives      Driving margin                    Margin at the stop
+      Cedar    day 1 13:00  1:00 to the limit between breaks  lot is FULL
+      Big Oak  day 1 16:30  0:00 to the weekly limit          lot fills in 1:30
+      Sidney   day 2 09:30  7:00 past the weekly limit        dock is always open
+
+      In all: 17:00 driving + 1:00 working + 0:00 waiting + 10:30 resting = 28:30
+
+      NEW PLAN
+      Arrives at Sidney on day 3 18:30. Work starts on day 3 18:30.
+
+      From           For  Doing
+      day 1 06:00   9:00  resting at Yard
+      day 1 15:00   7:00  driving to Cedar
+      day 1 22:00  34:00  resting at Cedar (restart)
+      day 3 08:00   3:00  driving to Big Oak
+      day 3 11:00   0:30  resting at Big Oak
+      day 3 11:30   7:00  driving to Sidney
+      day 3 18:30   1:00  working at Sidney
+
+      Stop     Arrives      Driving margin                    Margin at the stop
+      Cedar    day 1 22:00  1:00 to the limit between breaks  lot fills in 14:00
+      Big Oak  day 3 11:00  5:00 to the limit between breaks  lot fills in 7:00
+      Sidney   day 3 18:30  1:00 to the driving limit         dock is always open
+
+      In all: 17:00 driving + 1:00 working + 0:00 waiting + 43:30 resting = 61:30
+
+      Only the new plan is valid.
+
+      """
+
+    expect run_command("trip notes") == CommandResult { stdout }
+  })
+}
+
+test "the new plan leaves late, so that a wait doesn't use up the week" with scenarios {
+  with_tool(() => {
+    route = [
+      dock_json("Mill", "1:00", "09:00-17:00", "2:00"),
+      dock_json("Sidney", "5:00", "06:00-18:00", "1:30"),
+    ]
+
+    used = `, "used": {"weekly": "62:00"}`
+    write_file("trip", trip_json("05:00", route, more: used, weekly: "70:00"))
+    stdout = """
+      OLD PLAN
+      NOT VALID: it passes the weekly limit on the way to Sidney.
+      Arrives at Sidney on day 1 16:00. Work starts on day 1 16:00.
+
+      From          For  Doing
+      day 1 05:00  1:00  driving to Mill
+      day 1 06:00  3:00  waiting at Mill
+      day 1 09:00  2:00  working at Mill
+      day 1 11:00  5:00  driving to Sidney
+      day 1 16:00  1:30  working at Sidney
+
+      Stop    Arrives      Driving margin                    Margin at the stop
+      Mill    day 1 06:00  7:00 to the limit between breaks  dock opens in 3:00
+      Sidney  day 1 16:00  3:00 past the weekly limit        dock closes in 2:00
+
+      In all: 6:00 driving + 3:30 working + 3:00 waiting + 0:00 resting = 12:30
+
+      NEW PLAN
+      Arrives at Sidney on day 1 16:00. Work starts on day 1 16:00.
+
+      From          For  Doing
+      day 1 05:00  3:00  resting at Yard
+      day 1 08:00  1:00  driving to Mill
+      day 1 09:00  2:00  working at Mill
+      day 1 11:00  5:00  driving to Sidney
+      day 1 16:00  1:30  working at Sidney
+
+      Stop    Arrives      Driving margin                    Margin at the stop
+      Mill    day 1 09:00  7:00 to the limit between breaks  dock closes in 8:00
+      Sidney  day 1 16:00  0:00 to the weekly limit          dock closes in 2:00
+
+      In all: 6:00 driving + 3:30 working + 0:00 waiting + 3:00 resting = 12:30
+
+      Only the new plan is valid.
+
+      """
+
+    expect run_command("trip") == CommandResult { stdout }
   })
 }

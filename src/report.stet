@@ -72,7 +72,10 @@ fn log_table(trip: Trip, logbook: Logbook) -> Text {
 }
 
 fn doing(trip: Trip, entry: Entry) -> Text {
-  "{entry.activity.name} {if entry.activity is :driving { "to" } else { "at" }} {name(trip, entry.place)}"
+  preposition = if entry.activity is :driving { "to" } else { "at" }
+  line = "{entry.activity.name} {preposition} {name(trip, entry.place)}"
+  is_restart = entry.activity is :resting and trip.limits.is_restart(entry.end - entry.start)
+  if is_restart { "{line} (restart)" } else { line }
 }
 
 // The start has no row, since the truck doesn't have to get there.

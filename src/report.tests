@@ -1,7 +1,7 @@
 import glue
 import ./daily { Stay }
 import ./old_planner { OldPlanner, OldStop }
-import ./samples { dock, lot, trip_at }
+import ./samples { dock, lot, trip_at, trip_with_left }
 import ./trip { Place }
 
 fn printed_lines() -> List<Text> {
@@ -48,6 +48,17 @@ test "the new plan is printed even if the old planner raises an error, or gives 
   lines = printed_lines()
   expect lines[1] == "None: the old planner went wrong: {reason}"
   expect lines[4] == "Arrives at Dock on day 1 17:00. Work starts on day 1 17:00."
+}
+
+test "only a stay of the whole length is marked as a restart, in either log" {
+  trip = trip_with_left("0:00", "06:00", [lot("1:00"), dock("1:00", work: "34:00")])
+  stops = [OldStop { place: 0, minutes: 34 * 60 - 1 }, OldStop { place: 1, minutes: 34 * 60 }]
+  OldPlanner.stops.answer_next(:ok(:stops(stops)))
+  printed = text(trip, comparison.compare(trip))
+  expect printed.lines().filter(line => line.ends_with(" (restart)")) == [
+    "day 2 16:59  34:00  resting at Lot (restart)",
+    "day 1 06:00  34:00  resting at Lot (restart)",
+  ]
 }
 
 // The lines under the verdict, when each plan leaves the start so many minutes late. The old one

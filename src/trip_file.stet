@@ -1,7 +1,7 @@
 // Reads a trip from its JSON file.
 import json { Json }
-import ./daily { Length, Period, TimeOfDay }
-import ./duty { Duty, Limits }
+import ./daily { Length, Minutes, Period, TimeOfDay }
+import ./duty { Duty, Limits, WeeklyLimit }
 import ./lot_notes { LotNotes, lot_key }
 import ./trip { Dock, Place, Trip }
 
@@ -17,7 +17,7 @@ data TripFile {
   limits: LimitsEntry,
   used: UsedEntry?,
   route: Route,
-}
+} where used?.weekly is none or limits.weekly is not none, "used.weekly needs limits.weekly"
 
 data LimitsEntry {
   driving: Length,
@@ -25,13 +25,25 @@ data LimitsEntry {
   driving_between_breaks: Length,
   break_length: Length,
   rest_length: Length,
+  weekly: Length?,
+  restart_length: Length?,
 }
   where 1 <= break_length.minutes <= rest_length.minutes,
-    "break_length must be from 0:01 to rest_length"
+    "break_length must be from 0:01 to rest_length",
+    (weekly is none) == (restart_length is none), "give both weekly and restart_length, or neither",
+    is_in_order(rest_length, restart_length), "restart_length must be at least rest_length"
 
-data UsedEntry { shift: Length, driving: Length, driving_since_break: Length }
-  where driving_since_break.minutes <= driving.minutes <= shift.minutes,
-    "driving must be from driving_since_break to shift"
+// `UsedEntry.duty` says which of these are needed.
+data UsedEntry { shift: Length?, driving: Length?, driving_since_break: Length?, weekly: Length? }
+  where is_in_order(driving_since_break, driving) and is_in_order(driving, shift),
+    "driving must be from driving_since_break to shift",
+    is_in_order(driving, weekly), "weekly must be at least driving"
+
+// The first is no longer than the second, if both are given.
+fn is_in_order(first: Length?, second: Length?) -> Bool {
+  (some(shorter), some(longer)) = (first, second) else return true
+  shorter.minutes <= longer.minutes
+}
 
 type PlaceEntry = lot(LotEntry) | dock(DockEntry)
 
@@ -48,14 +60,38 @@ fn LimitsEntry.limits(self) -> Limits {
     driving_between_breaks: @driving_between_breaks.minutes,
     break_length: @break_length.minutes,
     rest_length: @rest_length.minutes,
+    weekly: @weekly_limit(),
   }
 }
 
-fn UsedEntry.duty(self) -> Duty {
+fn LimitsEntry.weekly_limit(self) -> WeeklyLimit? {
+  WeeklyLimit { on_duty: try @weekly?.minutes, restart_length: try @restart_length?.minutes }
+}
+
+pub data MissingFromUsed { field: Text }
+
+// It's worded as the JSON reader words any other field that's missing.
+pub MissingFromUsed is Shown {
+  fn text(self) -> Text { "\"used.{@field}\": is needed" }
+}
+
+fn needed(length: Length?, field: Str) -> Minutes {
+  length?.minutes else fail MissingFromUsed { field }
+}
+
+fn UsedEntry.duty(self, limits: Limits) -> Duty {
+  weekly = if limits.weekly is none { 0 } else { needed(@weekly, "weekly") }
+
+  // A rested driver may give the week alone.
+  if self is UsedEntry { shift: none, driving: none, driving_since_break: none, weekly: some(_) } {
+    return Duty { weekly }
+  }
+
   Duty {
-    shift: @shift.minutes,
-    driving: @driving.minutes,
-    driving_since_break: @driving_since_break.minutes,
+    shift: needed(@shift, "shift"),
+    driving: needed(@driving, "driving"),
+    driving_since_break: needed(@driving_since_break, "driving_since_break"),
+    weekly,
   }
 }
 
@@ -88,10 +124,11 @@ pub fn parse(bytes: [u8], notes: LotNotes) -> Trip {
 
   // The truck already has its space at the start, whatever the notes say.
   start = Place { name: file.start, drive: 0, site: :lot([]) }
+  limits = file.limits.limits()
   Trip {
     departs: file.departs.minute,
-    limits: file.limits.limits(),
-    duty: file.used.map(used => used.duty()) else Duty {},
+    limits,
+    duty: file.used.map(used => used.duty(limits)) else Duty {},
     route: [start] + file.route.map(entry => entry.place(notes)),
   }
 }

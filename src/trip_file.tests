@@ -1,4 +1,4 @@
-import ./samples { dock, lot, trip_at }
+import ./samples { dock, lot, trip_at, weekly_limits }
 
 const sample = """
   \{"start": "Lot", "departs": "09:00",
@@ -38,6 +38,52 @@ test "a mistake is refused with where and why" {
   expect complaint(`}]}`, `}, {"type": "lot", "name": "Elm", "drive": "1:00"}]}`)
     == `"route": must end at a dock`
   expect complaint("max_wait", "max_wiat").contains("max_wiat")
+}
+
+const weekly_limit = `, "weekly": "70:00", "restart_length": "34:00"`
+const used_today = `"shift": "3:00", "driving": "2:00", "driving_since_break": "1:00"`
+
+// The sample with these after its limits, and with this in `used`.
+fn with_week(more_limits: Str, used: Str?) -> Text {
+  sample
+    .replace(`"10:00"}`, "\"10:00\"{more_limits}}")
+    .replace("\"used\": \{{used_today}},", used.map(fields => "\"used\": \{{fields}},") else "")
+}
+
+test "the week that's used is given beside the day's hours, alone, or not at all" {
+  (used, duty) = each<(Text?, Duty)>(
+    (
+      used_today + `, "weekly": "2:00"`,
+      Duty { shift: 180, driving: 120, driving_since_break: 60, weekly: 120 },
+    ),
+    (`"weekly": "80:00"`, Duty { weekly: 4800 }),
+    (none, Duty {}),
+  )
+
+  trip = parse(with_week(weekly_limit, used), LotNotes())
+  expect (trip.limits, trip.duty) == (weekly_limits, duty)
+}
+
+test "a mistake in the weekly limit, or in what's used of it, is refused" {
+  both = `"limits": give both weekly and restart_length, or neither`
+  (more_limits, used, message) = each(
+    (`, "weekly": "70:00"`, `"weekly": "1:00"`, both),
+    (`, "restart_length": "34:00"`, used_today, both),
+    (
+      `, "weekly": "70:00", "restart_length": "9:59"`,
+      `"weekly": "1:00"`,
+      `"limits": restart_length must be at least rest_length`,
+    ),
+    (weekly_limit, used_today, `"used.weekly": is needed`),
+    (weekly_limit, "", `"used.weekly": is needed`),
+    (weekly_limit, used_today + `, "weekly": "1:59"`, `"used": weekly must be at least driving`),
+    (weekly_limit, `"weekly": "9:00", "shift": "3:00"`, `"used.driving": is needed`),
+    ("", `"weekly": "9:00"`, "used.weekly needs limits.weekly"),
+    ("", used_today + `, "weekly": "9:00"`, "used.weekly needs limits.weekly"),
+    ("", "", `"used.shift": is needed`),
+  )
+
+  expect complaint(sample, with_week(more_limits, used)) == message
 }
 
 test "a damaged file is read or refused, and never panics" (position: u16, new_byte: u8?) {
