@@ -1,11 +1,14 @@
-// Times of day, lengths of time, and hours that repeat every day. All of them are whole minutes.
+// Times of day, lengths of time, and hours that repeat every day or every week. All of them are
+// whole minutes.
 
 pub const day = 24 * 60
+pub const week = 7 * day
 
-// A point in a trip, counted from the midnight before it begins.
+// A point in a trip, counted from the start of the Monday of the week in which it begins.
 pub type Time = Int where it >= 0
 
 pub type MinuteOfDay = Int where 0 <= it < day
+pub type MinuteOfWeek = Int where 0 <= it < week
 
 // A length of time that the user gave. The longest is 9999:59.
 pub type Minutes = Int where 0 <= it < 10_000 * 60
@@ -62,39 +65,103 @@ pub TimeOfDay is FromText {
   }
 }
 
+// Monday is 0.
+pub type Weekday = Int where 0 <= it < 7
+
+const weekday_names: [Str; 7] = ["Mon", "Tue", "Wed", "Thu", "Fri", "Sat", "Sun"]
+
+fn read_weekday(text: Str) -> Weekday? {
+  Weekday.of(try weekday_names.find_where(name => name.equals_no_case_ascii(text)))
+}
+
+// The days from `first` forward to `last`, which may run past Sunday.
+pub data Days { first: Weekday, last: Weekday }
+
+fn Days.text(self) -> Text {
+  (first, last) = (weekday_names[@first], weekday_names[@last])
+  if @first == @last { first } else { "{first}-{last}" }
+}
+
+// Reads "Sat" or "Mon-Fri".
+fn read_days(text: Str) -> Days? {
+  (from, until) = text.cut('-')
+  first = try read_weekday(from)
+  last = try read_weekday(until else from)
+  if until is not none and last == first { none } else { Days { first, last } }
+}
+
 type PeriodLength = Int where 1 <= it <= day
 
-// A part of every day, which may run past midnight. It includes its start, and not its end.
-pub data Period { start: MinuteOfDay, length: PeriodLength } where length < day or start == 0
+// A part of a day, which may run past midnight. It includes its start, and not its end. It starts
+// on each of its days, or every day if it has none.
+pub data Period { start: MinuteOfDay, length: PeriodLength, days: Days? = none }
+  where length < day or start == 0
 
 pub Period is Shown {
   fn text(self) -> Text {
     end = @start + @length
-    "{clock_text(@start)}-{clock_text(if end > day { end - day } else { end })}"
+    hours = "{clock_text(@start)}-{clock_text(if end > day { end - day } else { end })}"
+    if @days is some(days) { "{days.text()} {hours}" } else { hours }
   }
 }
 
 pub Period is FromText {
-  misfit = "must be two different times of day, such as 18:00-05:00 or 00:00-24:00"
+  misfit = "must be two different times of day, such as 18:00-05:00 or 00:00-24:00, after any days, such as Sat or Mon-Fri"
 
   fn read(text: Str) -> Period? {
-    (from, some(until)) = text.cut('-') else return none
-    start = try MinuteOfDay.of(try read_minutes(from))
-    end = try read_minutes(until)
-    if end > day { return none }
-    Period { start, length: try PeriodLength.of(end - start + if end < start { day } else { 0 }) }
+    (days, some(hours)) = text.cut(' ') else return read_hours(text)
+    Period { ..try read_hours(hours), days: try read_days(days) }
   }
+}
+
+fn read_hours(text: Str) -> Period? {
+  (from, some(until)) = text.cut('-') else return none
+  start = try MinuteOfDay.of(try read_minutes(from))
+  end = try read_minutes(until)
+  if end > day { return none }
+  Period { start, length: try PeriodLength.of(end - start + if end < start { day } else { 0 }) }
+}
+
+pub fn Period.every_day(self) -> Period { Period { ..self, days: none } }
+
+// How often some hours repeat.
+pub table Cycle | length: Size {
+  daily         | day
+  weekly        | week
+}
+
+pub fn Cycle.of(hours: [Period]) -> Cycle {
+  if hours.all(period => period.days is none) { :daily } else { :weekly }
+}
+
+spec fn is_on(period: Period, weekday: Int) -> Bool {
+  Days { first, last } = period.days else return true
+  if first <= last { first <= weekday <= last } else { weekday >= first or weekday <= last }
 }
 
 // The time is in a period that began today, or in one that began yesterday.
 pub spec fn is_within(hours: [Period], time: Int) -> Bool {
   any period in hours {
-    period.start <= time % day < period.start + period.length
-      or time % day + day < period.start + period.length
+    (period.start <= time % day < period.start + period.length and is_on(period, time / day % 7))
+      or (time % day + day < period.start + period.length and is_on(period, (time / day + 6) % 7))
   }
 }
 
-pub fn Period.covers(self, time: Time) -> Bool { (time - @start).floor_mod(day) < @length }
+// How many days it is from the day of this time to one on which the period starts.
+fn Period.days_to_go(self, time: Int) -> Weekday {
+  Days { first, last } = @days else return 0
+  since_first = (time.floor_div(day) - first).floor_mod(7)
+  if since_first <= (last - first).floor_mod(7) { 0 } else { 7 - since_first }
+}
+
+pub fn Period.covers(self, time: Time) -> Bool {
+  (time - @start).floor_mod(day) < @length and @days_to_go(time - @start) == 0
+}
+
+fn Period.until_next_start(self, time: Time) -> MinuteOfWeek {
+  wait = (@start - time).floor_mod(day)
+  wait + @days_to_go(time + wait) * day
+}
 
 pub fn covers(hours: [Period], time: Time) -> Bool {
   claim result == is_within(hours, time)
@@ -103,7 +170,7 @@ pub fn covers(hours: [Period], time: Time) -> Bool {
 }
 
 // How long it is until one of these periods is in force, which is 0 if one is now.
-pub fn until_start(hours: [Period], time: Time) -> MinuteOfDay? {
+pub fn until_start(hours: [Period], time: Time) -> MinuteOfWeek? {
   claim (result is none) == hours.is_empty()
   claim if result is some(wait) { is_within(hours, time + wait) }
   claim if result is some(wait) {
@@ -111,19 +178,19 @@ pub fn until_start(hours: [Period], time: Time) -> MinuteOfDay? {
   }
 
   if covers(hours, time) { return 0 }
-  next = try hours.min_by(period => (period.start - time).floor_mod(day))
-  (next.start - time).floor_mod(day)
+  next = try hours.min_by(period => period.until_next_start(time))
+  next.until_next_start(time)
 }
 
-// How long it is until none of these periods is in force. It's none if they fill the whole day.
-pub fn until_end(hours: [Period], time: Time) -> MinuteOfDay? {
-  claim (result is none) == every later in time..time + day { is_within(hours, later) }
+// How long it is until none of these periods is in force. It's none if they fill the whole week.
+pub fn until_end(hours: [Period], time: Time) -> MinuteOfWeek? {
+  claim (result is none) == every later in time..time + week { is_within(hours, later) }
   claim if result is some(wait) {
     not is_within(hours, time + wait)
       and every sooner in time..time + wait { is_within(hours, sooner) }
   }
 
-  for wait in 0..day {
+  for wait in 0..Cycle.of(hours).length {
     if not covers(hours, time + wait) { return wait }
   }
 

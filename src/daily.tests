@@ -44,4 +44,49 @@ test "periods may overlap and come in any order" {
   expect until_start([], 0) is none
 }
 
+test "a period may begin with a day or a range, in any case" {
+  expect period(each("Sat 08:00-12:00", "sat 8:00-12:00")).days == Days { first: 5, last: 5 }
+  expect period(each("Sun-Thu 18:00-05:00", "SUN-thU 18:00-05:00")).days
+    == Days { first: 6, last: 3 }
+}
+
+test "any other form of days is refused" {
+  days = each(
+    "Friday",
+    "Fr",
+    "Mon-Mon",
+    "mon-MON",
+    "Mon-",
+    "-Fri",
+    "Mon-Wed-Fri",
+    "Mon,Tue",
+    "Mon Tue",
+    "Mon - Fri",
+    "Mon ",
+    " Mon",
+    "",
+  )
+  expect Period.read("{days} 06:00-14:00") is none
+  expect Period.read(each("Mon", "Mon06:00-14:00", "06:00-14:00 Mon", "Fri 18:00-Mon 06:00"))
+    is none
+}
+
+fn on(weekday: Str, time: Str) -> Time {
+  (read_weekday(weekday) else panic("not a day")) * day + at(time)
+}
+
+test "a range names the days on which its period starts, in any week" {
+  nights = period("Sun-Thu 18:00-05:00")
+  weeks = each(0, 1, 60) * week
+  expect nights.covers(weeks + each(on("Fri", "04:00"), on("Sun", "18:00"), on("Mon", "04:59")))
+  expect not nights.covers(weeks + each(on("Sun", "04:00"), on("Fri", "18:00"), on("Sat", "04:00")))
+}
+
+test "waits look a whole week ahead" {
+  expect until_start([period("Sun-Thu 18:00-05:00")], on("Fri", "17:00")) == at("49:00")
+  expect until_start([period("Tue 08:00-08:01")], on("Tue", "08:01")) == week - 1
+  expect until_end([period("Wed-Mon 00:00-24:00")], on("Wed", "00:00")) == 6 * day
+  expect until_end([period("Mon-Fri 00:00-24:00"), period("Sat-Sun 00:00-24:00")], 0) is none
+}
+
 expect time_text(day + 65) == "day 2 01:05"

@@ -58,7 +58,7 @@ test "bad input exits with 2, and names its file" with scenarios {
       ("notes", "notes: must be JSON, but has a syntax error at byte 0"),
       (
         "trip vague",
-        "vague: full: must be two different times of day, such as 18:00-05:00 or 00:00-24:00, on line 2",
+        "vague: full: must be two different times of day, such as 18:00-05:00 or 00:00-24:00, after any days, such as Sat or Mon-Fri, on line 2",
       ),
     )
 
@@ -640,5 +640,65 @@ test "the new plan leaves late, so that a wait doesn't use up the week" with sce
       """
 
     expect run_command("trip") == CommandResult { stdout }
+  })
+}
+
+test "a note with days counts every day if the trip has none" with scenarios {
+  with_tool(() => {
+    route = [
+      lot_json("Cedar", "5:00"),
+      lot_json("Big Oak", "3:00"),
+      dock_json("Sidney", "2:00", "06:00-23:00", "1:00"),
+    ]
+
+    write_file("trip", trip_json("12:00", route))
+    write_file("notes", "lot,full\nCedar,18:00-05:00\nBig Oak,Wed 18:00-05:00\n")
+    stdout = """
+      OLD PLAN
+      NOT VALID: it parks at Big Oak when that's listed as full.
+      Arrives at Sidney on day 1 22:30. Work starts on day 1 22:30.
+
+      From          For  Doing
+      day 1 12:00  8:00  driving to Big Oak
+      day 1 20:00  0:30  resting at Big Oak
+      day 1 20:30  2:00  driving to Sidney
+      day 1 22:30  1:00  working at Sidney
+
+      Stop     Arrives      Driving margin                    Margin at the stop
+      Big Oak  day 1 20:00  0:00 to the limit between breaks  lot is FULL
+      Sidney   day 1 22:30  1:00 to the driving limit         dock closes in 0:30
+
+      In all: 10:00 driving + 1:00 working + 0:00 waiting + 0:30 resting = 11:30
+
+      NEW PLAN
+      Arrives at Sidney on day 1 22:30. Work starts on day 1 22:30.
+
+      From          For  Doing
+      day 1 12:00  5:00  driving to Cedar
+      day 1 17:00  0:30  resting at Cedar
+      day 1 17:30  5:00  driving to Sidney
+      day 1 22:30  1:00  working at Sidney
+
+      Stop    Arrives      Driving margin                    Margin at the stop
+      Cedar   day 1 17:00  3:00 to the limit between breaks  lot fills in 1:00
+      Sidney  day 1 22:30  1:00 to the driving limit         dock closes in 0:30
+
+      In all: 10:00 driving + 1:00 working + 0:00 waiting + 0:30 resting = 11:30
+
+      Only the new plan is valid.
+
+      """
+
+    expect run_command("trip notes") == CommandResult { stdout }
+  })
+}
+
+test "a dock with days is refused if the trip has none" with scenarios {
+  with_tool(() => {
+    open = each("Mon-Fri 06:00-16:00", "Mon-Sun 00:00-24:00")
+    write_file("trip", trip_json("09:00", [dock_json("Sidney", "5:00", open, "1:30")]))
+    stderr =
+      "sleep-en-route: trip: departs needs a day, as in Fri 09:45, since a dock's hours have days\n"
+    expect run_command("trip") == CommandResult { exit_code: 2, stderr }
   })
 }

@@ -17,7 +17,10 @@ data TripFile {
   limits: LimitsEntry,
   used: UsedEntry?,
   route: Route,
-} where used?.weekly is none or limits.weekly is not none, "used.weekly needs limits.weekly"
+}
+  where used?.weekly is none or limits.weekly is not none, "used.weekly needs limits.weekly",
+    not route.any(entry => entry.has_days()),
+    "departs needs a day, as in Fri 09:45, since a dock's hours have days"
 
 data LimitsEntry {
   driving: Length,
@@ -95,12 +98,16 @@ fn UsedEntry.duty(self, limits: Limits) -> Duty {
   }
 }
 
+fn PlaceEntry.has_days(self) -> Bool {
+  self is :dock(dock) and dock.open.any(period => period.days is not none)
+}
+
 fn PlaceEntry.place(self, notes: LotNotes) -> Place {
   match self {
     :lot(LotEntry { name, drive }) => Place {
       name,
       drive: drive.minutes,
-      site: :lot(notes.full_hours(name)),
+      site: :lot(notes.full_hours(name).map(period => period.every_day())),
     }
     :dock(DockEntry { name, drive, open, work, max_wait }) => {
       dock = Dock { open, work: work.minutes, max_wait: max_wait?.minutes }
