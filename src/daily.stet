@@ -13,10 +13,10 @@ pub type MinuteOfWeek = Int where 0 <= it < week
 // A length of time that the user gave. The longest is 9999:59.
 pub type Minutes = Int where 0 <= it < 10_000 * 60
 
-// How long a truck stays parked, which may be up to a day more than the longest rest or restart.
+// How long a truck stays parked, which may be up to a week more than the longest rest or restart.
 pub type Stay = Int where 0 <= it < stay_limit
 
-pub const stay_limit = 10_000 * 60 + day
+pub const stay_limit = 10_000 * 60 + week
 
 // Reads "H:MM", as in "0:30" or "11:00".
 fn read_minutes(text: Str) -> Minutes? {
@@ -132,6 +132,14 @@ pub table Cycle | length: Size {
 
 pub fn Cycle.of(hours: [Period]) -> Cycle {
   if hours.all(period => period.days is none) { :daily } else { :weekly }
+}
+
+// How far into the day or the week this time is.
+pub fn Cycle.minute(self, time: Time) -> MinuteOfWeek {
+  match self {
+    :daily => time % day
+    :weekly => time % week
+  }
 }
 
 spec fn is_on(period: Period, weekday: Int) -> Bool {

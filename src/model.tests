@@ -2,7 +2,7 @@
 // it. The model tries every stay in steps of one tick. A long trip takes days, so its tick is two
 // hours. A short trip's tick is a minute, and the model only looks an hour ahead.
 import random
-import ./daily { Period, day }
+import ./daily { Days, Period, day, week }
 import ./duty { Duty, Limits, WeeklyLimit }
 import ./trip { Dock, Place, Trip }
 
@@ -139,8 +139,31 @@ pub fn with_weekly_limit(trip: Trip, seed: u64, tick: Int) -> Trip {
   Trip { ..trip, limits: Limits { ..trip.limits, weekly }, duty }
 }
 
-// The model takes steps of `tick`, and gives up on a truck that isn't there by `deadline`.
-pub data Effort { tick: Int, deadline: Int = Int.max_value() }
+// The same trip, leaving on some day of the week. Most of its periods get days.
+pub fn with_days(trip: Trip, seed: u64) -> Trip {
+  var rng = random.new(seed +% 2_000_000)
+  var route = copy trip.route
+  for edit place in route {
+    match edit place.site {
+      :lot(full) => add_days(edit rng, edit full)
+      :dock(dock) => add_days(edit rng, edit dock.open)
+    }
+  }
+
+  Trip { ..trip, departs: rng.below(7) * day + trip.departs, route }
+}
+
+fn add_days(edit rng: random.Rng, edit hours: [Period]) {
+  for edit period in hours {
+    first = rng.below(7)
+    last = if rng.below(2) == 0 { first } else { rng.below(7) }
+    if rng.below(5) > 0 { period.days = Days { first, last } }
+  }
+}
+
+// The model takes steps of `tick`, and gives up on a truck that isn't there by `deadline`. It
+// tries stays of up to `extra_stay` more than a rest or a restart.
+pub data Effort { tick: Int, deadline: Int = Int.max_value(), extra_stay: Int = day }
 
 data Driver {
   now: Int,
@@ -150,11 +173,15 @@ data Driver {
   since_restart: Int,
 }
 
-// For each minute of the day, whether it's in these hours.
+// For each minute of the week, whether it's in these hours.
 fn timetable(hours: [Period]) -> List<Bool> {
-  var is_listed = List.filled(day, false)
+  var is_listed = List.filled(week, false)
   for period in hours {
-    for minute in period.start..period.start + period.length { is_listed[minute % day] = true }
+    days = period.days else Days { first: 0, last: 6 }
+    for weekday in days.first..=days.last + if days.last < days.first { 7 } else { 0 } {
+      start = weekday * day + period.start
+      for minute in start..start + period.length { is_listed[minute % week] = true }
+    }
   }
 
   is_listed
@@ -193,16 +220,16 @@ fn ways_to_leave(
   (arrived, tick) = (driver.now, effort.tick)
   match place.site {
     :dock(dock) => {
-      while not is_listed[driver.now % day] { _ = driver.work(limits, tick) }
+      while not is_listed[driver.now % week] { _ = driver.work(limits, tick) }
       if dock.max_wait is some(longest) and driver.now - arrived > longest { return [] }
       for _ in 0..dock.work / tick { _ = driver.work(limits, tick) }
       [(driver, 0)]
     }
     :lot(_) => {
       var ways: List<(Driver, Int)> = [(driver, 0)]
-      if is_listed[arrived % day] { return ways }
+      if is_listed[arrived % week] { return ways }
       restart_length = limits.weekly?.restart_length else limits.rest_length
-      while driver.now <= min(arrived + restart_length + day, effort.deadline) {
+      while driver.now <= min(arrived + restart_length + effort.extra_stay, effort.deadline) {
         driver.now += tick
         if driver.now - arrived >= limits.break_length { driver.driven_since_break = 0 }
         if driver.now - arrived >= limits.rest_length {

@@ -1,7 +1,7 @@
 // A trip as a series of moves, each to the next place on the route. It's only for proofs. The
 // search is proved in these terms, and `moves_decide` ties them to the rules in safety.stet.
 import ./clock_proof { keeps_clock }
-import ./daily { Stay, day }
+import ./daily { Cycle, Stay, day, week }
 import ./duty { Limits }
 import ./itinerary { Progress, Visit }
 import ./safety
@@ -29,12 +29,17 @@ pub spec fn truck_at(progress: Progress, stop_count: Int) -> Truck {
   }
 }
 
-pub spec fn Truck.minute(self) -> Int { @now.floor_mod(day) }
+pub spec fn Truck.minute(self, cycle: Cycle) -> Int {
+  match cycle {
+    :daily => @now.floor_mod(day)
+    :weekly => @now.floor_mod(week)
+  }
+}
 
 spec fn wait_at(place: Place, time: Int) -> Int {
   match place.site {
     :lot(_) => 0
-    :dock(dock) => daily.until_start(dock.open, time.floor_mod(day)) else 0
+    :dock(dock) => daily.until_start(dock.open, time.floor_mod(week)) else 0
   }
 }
 
@@ -72,15 +77,15 @@ pub spec fn Truck.can_visit(self, place: Place, stay: Int, limits: Limits) -> Bo
       and @shift + place.drive <= limits.shift
       and if limits.weekly is some(limit) { @weekly + place.drive <= limit.on_duty } else { true })
   is_in_reach and match place.site {
-    :lot(full) => stay == 0 or not daily.is_within(full, arrives.floor_mod(day))
+    :lot(full) => stay == 0 or not daily.is_within(full, arrives.floor_mod(week))
     :dock(dock) => stay == 0
       and if dock.max_wait is some(longest) { wait_at(place, arrives) <= longest } else { true }
   }
 }
 
-// It leaves at the same minute of the day, no later, and with no more on any clock.
-pub spec fn Truck.beats(self, other: Truck) -> Bool {
-  @minute() == other.minute()
+// It leaves at the same minute of the cycle, no later, and with no more on any clock.
+pub spec fn Truck.beats(self, other: Truck, cycle: Cycle) -> Bool {
+  @minute(cycle) == other.minute(cycle)
     and @shift <= other.shift
     and @driving <= other.driving
     and @driving_since_break <= other.driving_since_break
@@ -127,7 +132,7 @@ pub proof fn visit_is_move(place: Place, visit: Visit, stop_count: Int, limits: 
   if place.site is :dock(dock) {
     arrives = safety.arrives(visit)
     wait = wait_at(place, arrives)
-    prove daily.is_within(dock.open, arrives % day + visit.waiting)
+    prove daily.is_within(dock.open, arrives % week + visit.waiting)
     prove daily.is_within(dock.open, arrives + wait)
     prove wait == visit.waiting
   }
@@ -192,10 +197,14 @@ pub proof fn winner_can_follow(
   place: Place,
   stay: Int,
   limits: Limits,
+  cycle: Cycle,
 ) {
-  require winner.beats(loser), stay >= 0, loser.can_visit(place, stay, limits)
+  require cycle is :weekly or place.cycle() is :daily
+  require winner.beats(loser, cycle), stay >= 0, loser.can_visit(place, stay, limits)
   claim winner.can_visit(place, stay, limits)
-  claim winner.served(place).parked(stay, limits).beats(loser.served(place).parked(stay, limits))
+  claim winner.served(place)
+    .parked(stay, limits)
+    .beats(loser.served(place).parked(stay, limits), cycle)
 }
 
 pub proof fn start_is_allowed(trip: Trip, stays: [Int], count: Int) {

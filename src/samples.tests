@@ -18,8 +18,9 @@ pub const weekly_limits = Limits {
 
 pub fn minutes(text: Str) -> Minutes { (Length.read(text) else panic("not a length")).minutes }
 
+// Spaces part the periods, so one with days is written as Mon-Fri_06:00-14:00.
 fn hours(text: Str) -> List<Period> {
-  text.words().map(word => Period.read(word) else panic("not a period"))
+  text.words().map(word => Period.read(word.replace("_", " ")) else panic("not a period"))
 }
 
 pub fn lot(drive: Str, full: Str = "") -> Place {

@@ -1,15 +1,16 @@
 // Finds the rests that give the earliest arrival, and among those the fewest stops.
 //
 // It moves along the route with every way of getting this far that could still turn out best. At
-// each lot a truck may pass, or park for any number of minutes. Hours are the same every day, so
-// one truck beats another if it leaves at the same minute of the day, no later, and with no more on
-// any clock. A truck that's merely earlier beats nothing, since it may find the next lot full.
+// each lot a truck may pass, or park for any number of minutes. The route's hours repeat in a
+// cycle of a day or a week, so one truck beats another if it leaves at the same minute of that
+// cycle, no later, and with no more on any clock. A truck that's merely earlier beats nothing,
+// since it may find the next lot full.
 //
 // The proof keeps two facts. Each candidate is real: its stops do lead there without a fault. And
 // the candidates are complete: for any allowed way of getting this far, one of them beats it.
 part search_proof
 
-import ./daily { Stay, day }
+import ./daily { Cycle, Stay }
 import ./duty { Limits }
 import ./itinerary { Progress, Visit }
 import ./moves { Truck, is_allowed, truck_after, truck_at }
@@ -26,7 +27,11 @@ data Candidate { progress: Progress, stop_count: Int, last_stop: Frozen<Stop>? }
 data Arrival { visit: Visit, stop_count: Int, last_stop: Frozen<Stop>? }
 
 fn Candidate.beats(self, other: Candidate) -> Bool {
-  claim if @truck().minute() == other.truck().minute() { result == @truck().beats(other.truck()) }
+  claim every cycle: Cycle {
+    if @truck().minute(cycle) == other.truck().minute(cycle) {
+      result == @truck().beats(other.truck(), cycle)
+    }
+  }
 
   (ours, theirs) = (@progress.duty, other.progress.duty)
   ours.shift <= theirs.shift
@@ -36,23 +41,26 @@ fn Candidate.beats(self, other: Candidate) -> Bool {
     and (@progress.now, @stop_count) <= (other.progress.now, other.stop_count)
 }
 
-// The candidates that nothing beats, by the minute of the day at which they leave.
-type Frontier { by_minute: List<List<Candidate>> }
-  claim @by_minute.size == day and every minute in 0..day {
-    every candidate in @by_minute[minute] { candidate.progress.now % day == minute }
+// The candidates that nothing beats, by the minute of the cycle at which they leave.
+type Frontier { cycle: Cycle, by_minute: List<List<Candidate>> }
+  claim @by_minute.size == @cycle.length and every minute in 0..@cycle.length {
+    every candidate in @by_minute[minute] { candidate.truck().minute(@cycle) == minute }
   }
 
-fn Frontier.new() -> Frontier { Frontier { by_minute: List.filled(day, List<Candidate>()) } }
+fn Frontier.new(cycle: Cycle) -> Frontier {
+  Frontier { cycle, by_minute: List.filled(cycle.length, List<Candidate>()) }
+}
 
 fn Frontier.beats(self, candidate: Candidate) -> Bool {
   claim result == @covers(candidate.truck())
 
-  @by_minute[candidate.progress.now % day].any(rival => rival.beats(candidate))
+  @by_minute[@cycle.minute(candidate.progress.now)].any(rival => rival.beats(candidate))
 }
 
 fn Frontier.add(edit self, take candidate: Candidate) {
+  claim @cycle == old @cycle
   claim every truck: Truck {
-    @covers(truck) == ((old self).covers(truck) or candidate.truck().beats(truck))
+    @covers(truck) == ((old self).covers(truck) or candidate.truck().beats(truck, @cycle))
   }
 
   claim every trip: Trip {
@@ -63,7 +71,7 @@ fn Frontier.add(edit self, take candidate: Candidate) {
     }
   }
 
-  edit rivals = @by_minute[candidate.progress.now % day]
+  edit rivals = @by_minute[@cycle.minute(candidate.progress.now)]
   rivals.retain(rival => not candidate.beats(rival))
   rivals.push(candidate)
 }
@@ -92,7 +100,7 @@ fn Frontier.add_stays(
   spec truck = arrival.truck().served(trip.route[at])
   proved require @allows_lingering() and are_alike(shortest, end, trip.limits)
   proved require @covers(truck.parked(end, trip.limits))
-    or (shortest >= trip.limits.longest_stop() and end == shortest + day)
+    or (shortest >= trip.limits.longest_stop() and end == shortest + @cycle.length)
   claim @allows_lingering() and @includes(old self)
   claim every stay in shortest..=end { @covers(truck.parked(stay, trip.limits)) }
 
@@ -103,7 +111,8 @@ fn Frontier.add_stays(
     // Only the stay that was added last can't yet linger, and this one makes up for that.
     invariant every other: Truck {
       if @covers(other) {
-        @covers(other.lingering(1)) or truck.parked(minutes, trip.limits).beats(other.lingering(1))
+        @covers(other.lingering(1))
+          or truck.parked(minutes, trip.limits).beats(other.lingering(1), @cycle)
       }
     }
 
@@ -156,7 +165,8 @@ fn Arrival.has_room(self, at: Size, trip: Trip) -> Bool {
 }
 
 // Every worthwhile way to leave the place at position `at`.
-fn departures(arrivals: [Arrival], at: Size, trip: Trip) -> Frontier {
+fn departures(arrivals: [Arrival], at: Size, trip: Trip, cycle: Cycle) -> Frontier {
+  proved require cycle == trip.cycle()
   proved require at < trip.route.size and every arrival in arrivals { arrival.is_real(trip, at) }
   claim result.is_real(trip, at + 1)
   claim every arrival in arrivals { result.covers_moves(arrival, trip, at) }
@@ -167,7 +177,7 @@ fn departures(arrivals: [Arrival], at: Size, trip: Trip) -> Frontier {
   // Longer kinds of stop go first, so that a truck that lingers into one is already covered. The
   // order of arrivals only matters for speed. The first to arrive is the first to be rested, and
   // for a shorter stop, a later arrival tends to have used less of its shift.
-  var frontier = Frontier()
+  var frontier = Frontier(cycle)
   Limits { break_length, rest_length, .. } = trip.limits
   longest_stop = trip.limits.longest_stop()
   prove every arrival in arrivals {
@@ -178,7 +188,7 @@ fn departures(arrivals: [Arrival], at: Size, trip: Trip) -> Frontier {
     invariant frontier.is_real(trip, at + 1) and frontier.allows_lingering()
     invariant every done in parking[..index] { frontier.covers_stays(done, trip, at, rest_length) }
 
-    frontier.add_stays(arrival, at, longest_stop, longest_stop + day, trip)
+    frontier.add_stays(arrival, at, longest_stop, longest_stop + cycle.length, trip)
     proof longer_stays_are_covered(
       frontier,
       arrival.truck().served(trip.route[at]),
@@ -232,7 +242,8 @@ pub fn best_rests(trip: Trip) -> List<Stay> {
   // If it fails, no stays get as far as the place that it names.
   claim if fails Unreachable { place } { place < trip.route.size and is_dead_end(trip, place) }
 
-  var frontier = Frontier(), arrivals = List<Arrival>()
+  cycle = trip.cycle()
+  var frontier = Frontier(cycle), arrivals = List<Arrival>()
   progress = Progress { now: trip.departs, duty: trip.duty }
   frontier.add(Candidate { progress, stop_count: 0, last_stop: none })
   for at in 0..trip.route.size {
@@ -247,7 +258,7 @@ pub fn best_rests(trip: Trip) -> List<Stay> {
       fail Unreachable { place: at }
     }
 
-    frontier = departures(arrivals, at, trip)
+    frontier = departures(arrivals, at, trip, cycle)
     proof departures_are_complete(arrivals, frontier, trip, at)
   }
 

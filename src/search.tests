@@ -1,4 +1,5 @@
-import ./duty { Duty }
+import ./daily { day, week }
+import ./duty { Duty, WeeklyLimit }
 import ./itinerary { Itinerary }
 import ./model
 import ./samples { dock, lot, minutes, trip_at, trip_with_left }
@@ -69,6 +70,18 @@ test "it leaves late, so that a wait at a dock doesn't use up the week" {
   expect best_rests(trip_with_left("8:00", "05:00", route)) == [180, 0, 0]
 }
 
+test "a rest can be stretched by a minute short of a week" {
+  trip = trip_at("06:00", [dock("0:01", "Mon_16:00-16:01", max_wait: 0)], Duty { shift: 900 })
+  expect best_rests(trip) == [600 + week - 1, 0]
+}
+
+test "the longest restart that can be asked for can be stretched as far" {
+  trip = trip_with_left("0:00", "06:00", [dock("0:01", "Thu_21:59-22:00", max_wait: 0)])
+  weekly = WeeklyLimit { on_duty: 70 * 60, restart_length: minutes("9999:59") }
+  longest = Trip { ..trip, limits: Limits { ..trip.limits, weekly } }
+  expect best_rests(longest) == [minutes("9999:59") + week - 1, 0]
+}
+
 // The search's arrival and count of stops.
 fn outcome(trip: Trip) -> (Int, Int)? {
   rests = best_rests(trip) catch _ { return none }
@@ -135,4 +148,45 @@ test "it keeps a weekly limit to the minute on short trips" {
   }
 
   expect held_up > 50
+}
+
+// With no deadline the model would take too long, so it gets the search's arrival, or three weeks
+// if there's none. Every other trip has a weekly limit too.
+test "it plans by the week as well as trying every stay does" {
+  set_time_limit(120s)
+  var over_a_week = 0, impossible = 0
+  for seed in 0..500 {
+    var trip = model.with_days(model.random_trip(u64(seed)), u64(seed))
+    if seed % 2 == 0 {
+      trip = model.with_weekly_limit(trip, u64(seed), model.long_tick)
+    }
+
+    found = outcome(trip)
+    deadline = found.map(best => best.0) else trip.departs + 3 * week
+    expected = model.best(trip, model.Effort { tick: model.long_tick, deadline, extra_stay: week })
+    expect (seed, found) == (seed, expected)
+    if expected is none {
+      impossible += 1
+    } else if deadline > trip.departs + week {
+      over_a_week += 1
+    }
+  }
+
+  expect over_a_week > 10 and impossible > 25
+}
+
+test "it plans by the week to the minute on short trips" {
+  set_time_limit(120s)
+  var with_several_stops = 0
+  for seed in 0..500 {
+    var trip = model.with_days(model.random_short_trip(u64(seed)), u64(seed))
+    if seed % 2 == 0 { trip = model.with_weekly_limit(trip, u64(seed), 1) }
+    deadline = trip.departs + model.short_trip_length
+    expected = model.best(trip, model.Effort { tick: 1, deadline })
+    in_time = if outcome(trip) is some(found) and found.0 <= deadline { found } else { none }
+    expect (seed, in_time) == (seed, expected)
+    if expected is some((_, 2..)) { with_several_stops += 1 }
+  }
+
+  expect with_several_stops > 50
 }

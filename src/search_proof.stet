@@ -37,7 +37,7 @@ spec fn Arrival.is_real(self, trip: Trip, at: Int) -> Bool {
 }
 
 spec fn Frontier.is_real(self, trip: Trip, count: Int) -> Bool {
-  every candidates in @by_minute {
+  @cycle == trip.cycle() and every candidates in @by_minute {
     every candidate in candidates { candidate.is_real(trip, count) }
   }
 }
@@ -78,11 +78,11 @@ proof fn leaving_is_real(
 
 // Some candidate beats this truck, so nothing is lost by leaving it out.
 spec fn Frontier.covers(self, truck: Truck) -> Bool {
-  any candidate in @by_minute[truck.minute()] { candidate.truck().beats(truck) }
+  any candidate in @by_minute[truck.minute(@cycle)] { candidate.truck().beats(truck, @cycle) }
 }
 
 spec fn Frontier.includes(self, other: Frontier) -> Bool {
-  every truck: Truck {
+  @cycle == other.cycle and every truck: Truck {
     if other.covers(truck) { @covers(truck) }
   }
 }
@@ -160,7 +160,9 @@ spec fn Frontier.is_complete(self, trip: Trip, count: Int) -> Bool {
 spec fn are_complete(arrivals: [Arrival], trip: Trip, at: Int) -> Bool {
   at >= 0 and every other: List<Stay> {
     if other.size == at + 1 and is_allowed(trip, other) {
-      any arrival in arrivals { arrival.truck().beats(truck_after(trip, other[..at])) }
+      any arrival in arrivals {
+        arrival.truck().beats(truck_after(trip, other[..at]), trip.cycle())
+      }
     }
   }
 }
@@ -171,12 +173,14 @@ spec fn is_dead_end(trip: Trip, at: Int) -> Bool {
 
 proof fn arrivals_are_complete(frontier: Frontier, arrivals: [Arrival], trip: Trip, at: Int) {
   require 0 <= at < trip.route.size
+  require frontier.cycle == trip.cycle()
   require frontier.is_complete(trip, at), frontier.is_kept_in(arrivals, trip, at)
   claim are_complete(arrivals, trip, at)
 }
 
 proof fn departures_are_complete(arrivals: [Arrival], frontier: Frontier, trip: Trip, at: Int) {
   require 0 <= at < trip.route.size, are_complete(arrivals, trip, at)
+  require frontier.cycle == trip.cycle()
   require every arrival in arrivals { frontier.covers_moves(arrival, trip, at) }
   claim frontier.is_complete(trip, at + 1)
 
@@ -186,8 +190,16 @@ proof fn departures_are_complete(arrivals: [Arrival], frontier: Frontier, trip: 
     }
   } by {
     (truck, stay) = (truck_after(trip, other[..at]), other[at])
-    if arrivals.first_where(arrival => arrival.truck().beats(truck)) is some(arrival) {
-      moves.winner_can_follow(arrival.truck(), truck, trip.route[at], stay, trip.limits)
+    if arrivals.first_where(arrival => arrival.truck().beats(truck, frontier.cycle))
+        is some(arrival) {
+      moves.winner_can_follow(
+        arrival.truck(),
+        truck,
+        trip.route[at],
+        stay,
+        trip.limits,
+        frontier.cycle,
+      )
       prove frontier.covers(arrival.after_stay(trip, at, stay))
     }
   }

@@ -1,5 +1,5 @@
 // What the driver asks for: a fixed route, the limits to keep, and when they can leave.
-import ./daily { MinuteOfDay, Minutes, Period }
+import ./daily { Cycle, MinuteOfWeek, Minutes, Period }
 import ./duty { Duty, Limits }
 
 pub data Dock {
@@ -13,7 +13,20 @@ pub type Site = lot(full: List<Period>) | dock(Dock)
 // `drive` is the time from the place before.
 pub data Place { name: Text, drive: Minutes, site: Site }
 
+// How often the place's hours repeat.
+pub fn Place.cycle(self) -> Cycle {
+  match @site {
+    :lot(full) => Cycle.of(full)
+    :dock(dock) => Cycle.of(dock.open)
+  }
+}
+
 // The route begins where the truck is parked, which is a lot that has room for it. It ends at a
 // dock.
-pub data Trip { departs: MinuteOfDay, limits: Limits, duty: Duty, route: List<Place> }
+pub data Trip { departs: MinuteOfWeek, limits: Limits, duty: Duty, route: List<Place> }
   where route.size >= 2, route[route.size - 1].site is :dock(_)
+
+// How often all of the hours on the route repeat.
+pub fn Trip.cycle(self) -> Cycle {
+  if @route.all(place => place.cycle() is :daily) { :daily } else { :weekly }
+}
