@@ -28,6 +28,8 @@ fn read_minutes(text: Str) -> Minutes? {
   Minutes.of(hours * 60 + minutes)
 }
 
+fn read_clock(text: Str) -> MinuteOfDay? { MinuteOfDay.of(try read_minutes(text)) }
+
 pub fn length_text(minutes: Int) -> Text {
   require minutes >= 0
 
@@ -35,8 +37,6 @@ pub fn length_text(minutes: Int) -> Text {
 }
 
 fn clock_text(minute: Int) -> Text { "{(minute / 60).zero_pad(2)}:{(minute % 60).zero_pad(2)}" }
-
-pub fn time_text(time: Time) -> Text { "day {time / day + 1} {clock_text(time % day)}" }
 
 // A length of time as it's written in a file.
 pub data Length { minutes: Minutes }
@@ -50,21 +50,6 @@ pub Length is FromText {
   fn read(text: Str) -> Length? { Length { minutes: try read_minutes(text) } }
 }
 
-// A time of day as it's written in a file.
-pub data TimeOfDay { minute: MinuteOfDay }
-
-pub TimeOfDay is Shown {
-  fn text(self) -> Text { clock_text(@minute) }
-}
-
-pub TimeOfDay is FromText {
-  misfit = "must be a time of day, from 00:00 to 23:59"
-
-  fn read(text: Str) -> TimeOfDay? {
-    TimeOfDay { minute: try MinuteOfDay.of(try read_minutes(text)) }
-  }
-}
-
 // Monday is 0.
 pub type Weekday = Int where 0 <= it < 7
 
@@ -72,6 +57,28 @@ const weekday_names: [Str; 7] = ["Mon", "Tue", "Wed", "Thu", "Fri", "Sat", "Sun"
 
 fn read_weekday(text: Str) -> Weekday? {
   Weekday.of(try weekday_names.find_where(name => name.equals_no_case_ascii(text)))
+}
+
+// A time of day as it's written in a file, where it may follow a day of the week.
+pub data TimeOfDay { minute: MinuteOfDay, weekday: Weekday? = none }
+
+// Without a day, every day is alike, and Monday stands for them all.
+pub fn TimeOfDay.minute_of_week(self) -> MinuteOfWeek { (@weekday else 0) * day + @minute }
+
+pub TimeOfDay is Shown {
+  fn text(self) -> Text {
+    clock = clock_text(@minute)
+    if @weekday is some(weekday) { "{weekday_names[weekday]} {clock}" } else { clock }
+  }
+}
+
+pub TimeOfDay is FromText {
+  misfit = "must be a time of day, from 00:00 to 23:59, after any day, such as Fri"
+
+  fn read(text: Str) -> TimeOfDay? {
+    (weekday, some(clock)) = text.cut(' ') else return TimeOfDay { minute: try read_clock(text) }
+    TimeOfDay { minute: try read_clock(clock), weekday: try read_weekday(weekday) }
+  }
 }
 
 // The days from `first` forward to `last`, which may run past Sunday.
@@ -116,7 +123,7 @@ pub Period is FromText {
 
 fn read_hours(text: Str) -> Period? {
   (from, some(until)) = text.cut('-') else return none
-  start = try MinuteOfDay.of(try read_minutes(from))
+  start = try read_clock(from)
   end = try read_minutes(until)
   if end > day { return none }
   Period { start, length: try PeriodLength.of(end - start + if end < start { day } else { 0 }) }

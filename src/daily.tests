@@ -13,6 +13,13 @@ test "a time of day is before 24:00" {
   expect TimeOfDay.read("24:00") is none
 }
 
+test "a time of day may follow one day, in any case" {
+  expect TimeOfDay.read(each("Fri 09:45", "fRI 9:45")) == TimeOfDay { minute: 585, weekday: 4 }
+  expect TimeOfDay.read(
+    each("Friday 09:45", "Mon-Fri 09:45", "Fri", "Fri09:45", "Fri  09:45", " 09:45", "Fri 24:00")
+  ) is none
+}
+
 test "a period needs two different times" {
   expect Period.read(each("18:00", "18:00-18:00", "24:00-05:00", "18:00-24:01", "-")) is none
 }
@@ -88,5 +95,3 @@ test "waits look a whole week ahead" {
   expect until_end([period("Wed-Mon 00:00-24:00")], on("Wed", "00:00")) == 6 * day
   expect until_end([period("Mon-Fri 00:00-24:00"), period("Sat-Sun 00:00-24:00")], 0) is none
 }
-
-expect time_text(day + 65) == "day 2 01:05"

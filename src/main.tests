@@ -145,11 +145,12 @@ fn lot_json(name: Str, drive: Str) -> Text {
   "\{\"type\": \"lot\", \"name\": \"{name}\", \"drive\": \"{drive}\"}"
 }
 
-// `more` has any further fields, each after a comma.
+// Commas part the periods in `open`. `more` has any further fields, each after a comma.
 fn dock_json(name: Str, drive: Str, open: Str, work: Str, more: Str = "") -> Text {
+  periods = open.replace(", ", `", "`)
   """
     \{"type": "dock", "name": "{name}", "drive": "{drive}",
-      "open": ["{open}"], "work": "{work}"{more}}
+      "open": ["{periods}"], "work": "{work}"{more}}
     """
 }
 
@@ -700,5 +701,217 @@ test "a dock with days is refused if the trip has none" with scenarios {
     stderr =
       "sleep-en-route: trip: departs needs a day, as in Fri 09:45, since a dock's hours have days\n"
     expect run_command("trip") == CommandResult { exit_code: 2, stderr }
+  })
+}
+
+test "a trip that leaves on Friday meets the weekend's hours" with scenarios {
+  with_tool(() => {
+    route = [
+      lot_json("Cedar", "7:15"),
+      lot_json("Big Oak", "3:15"),
+      dock_json("Sidney", "3:30", "Mon-Fri 06:00-10:00, Sat 08:00-12:00", "1:30"),
+    ]
+
+    write_file("trip", trip_json("Fri 09:45", route))
+    write_file("notes", "lot,full\nCedar,Sun-Thu 18:00-05:00\nBig Oak,Sun-Thu 18:30-05:00\n")
+    stdout = """
+      OLD PLAN
+      Arrives at Sidney on day 2 Sat 10:15. Work starts on day 2 Sat 10:15.
+
+      From               For  Doing
+      day 1 Fri 09:45   7:15  driving to Cedar
+      day 1 Fri 17:00   0:30  resting at Cedar
+      day 1 Fri 17:30   3:15  driving to Big Oak
+      day 1 Fri 20:45  10:00  resting at Big Oak
+      day 2 Sat 06:45   3:30  driving to Sidney
+      day 2 Sat 10:15   1:30  working at Sidney
+
+      Stop     Arrives          Driving margin                    Margin at the stop
+      Cedar    day 1 Fri 17:00  0:45 to the limit between breaks  lot fills in 49:00
+      Big Oak  day 1 Fri 20:45  0:30 to the driving limit         lot fills in 45:45
+      Sidney   day 2 Sat 10:15  4:30 to the limit between breaks  dock closes in 1:45
+
+      In all: 14:00 driving + 1:30 working + 0:00 waiting + 10:30 resting = 26:00
+
+      NEW PLAN
+      Arrives at Sidney on day 2 Sat 09:45. Work starts on day 2 Sat 09:45.
+
+      From               For  Doing
+      day 1 Fri 09:45   7:15  driving to Cedar
+      day 1 Fri 17:00  10:00  resting at Cedar
+      day 2 Sat 03:00   6:45  driving to Sidney
+      day 2 Sat 09:45   1:30  working at Sidney
+
+      Stop    Arrives          Driving margin                    Margin at the stop
+      Cedar   day 1 Fri 17:00  0:45 to the limit between breaks  lot fills in 49:00
+      Sidney  day 2 Sat 09:45  1:15 to the limit between breaks  dock closes in 2:15
+
+      In all: 14:00 driving + 1:30 working + 0:00 waiting + 10:00 resting = 25:30
+
+      Both plans are valid. The new one arrives 0:30 earlier.
+
+      """
+
+    expect run_command("trip notes") == CommandResult { stdout }
+  })
+}
+
+test "the new plan stays parked all weekend to keep a dock's longest wait" with scenarios {
+  with_tool(() => {
+    route = [
+      lot_json("Cedar", "7:00"),
+      dock_json("Sidney", "5:00", "Mon-Fri 06:00-10:00", "1:30", more: `, "max_wait": "1:00"`),
+    ]
+
+    write_file("trip", trip_json("Fri 09:00", route))
+    write_file("notes", "lot,full\nCedar,Mon-Fri 18:00-05:00\n")
+    stdout = """
+      OLD PLAN
+      NOT VALID: it waits at Sidney for longer than that dock allows.
+      Arrives at Sidney on day 2 Sat 07:00. Work starts on day 4 Mon 06:00.
+
+      From               For  Doing
+      day 1 Fri 09:00   7:00  driving to Cedar
+      day 1 Fri 16:00  10:00  resting at Cedar
+      day 2 Sat 02:00   5:00  driving to Sidney
+      day 2 Sat 07:00  47:00  waiting at Sidney
+      day 4 Mon 06:00   1:30  working at Sidney
+
+      Stop    Arrives          Driving margin                    Margin at the stop
+      Cedar   day 1 Fri 16:00  1:00 to the limit between breaks  lot fills in 2:00
+      Sidney  day 2 Sat 07:00  3:00 to the limit between breaks  dock opens in 47:00
+
+      In all: 12:00 driving + 1:30 working + 47:00 waiting + 10:00 resting = 70:30
+
+      NEW PLAN
+      Arrives at Sidney on day 4 Mon 05:00. Work starts on day 4 Mon 06:00.
+
+      From               For  Doing
+      day 1 Fri 09:00   7:00  driving to Cedar
+      day 1 Fri 16:00  56:00  resting at Cedar
+      day 4 Mon 00:00   5:00  driving to Sidney
+      day 4 Mon 05:00   1:00  waiting at Sidney
+      day 4 Mon 06:00   1:30  working at Sidney
+
+      Stop    Arrives          Driving margin                    Margin at the stop
+      Cedar   day 1 Fri 16:00  1:00 to the limit between breaks  lot fills in 2:00
+      Sidney  day 4 Mon 05:00  3:00 to the limit between breaks  dock opens in 1:00
+
+      In all: 12:00 driving + 1:30 working + 1:00 waiting + 56:00 resting = 70:30
+
+      Only the new plan is valid.
+
+      """
+
+    expect run_command("trip notes") == CommandResult { stdout }
+  })
+}
+
+test "Sunday's full hours run into Monday, and a dock that never shuts is always open"
+    with scenarios {
+  with_tool(() => {
+    route = [
+      lot_json("Cedar", "5:00"),
+      lot_json("Big Oak", "3:00"),
+      dock_json("Sidney", "2:00", "Mon-Fri 00:00-24:00, SAT-SUN 00:00-24:00", "1:00"),
+    ]
+
+    write_file("trip", trip_json("sun 20:00", route))
+    write_file("notes", "lot,full\nCedar,Mon 18:00-05:00\nBig Oak,fri-sun 18:00-05:00\n")
+    stdout = """
+      OLD PLAN
+      NOT VALID: it parks at Big Oak when that's listed as full.
+      Arrives at Sidney on day 2 Mon 06:30. Work starts on day 2 Mon 06:30.
+
+      From              For  Doing
+      day 1 Sun 20:00  8:00  driving to Big Oak
+      day 2 Mon 04:00  0:30  resting at Big Oak
+      day 2 Mon 04:30  2:00  driving to Sidney
+      day 2 Mon 06:30  1:00  working at Sidney
+
+      Stop     Arrives          Driving margin                    Margin at the stop
+      Big Oak  day 2 Mon 04:00  0:00 to the limit between breaks  lot is FULL
+      Sidney   day 2 Mon 06:30  1:00 to the driving limit         dock is always open
+
+      In all: 10:00 driving + 1:00 working + 0:00 waiting + 0:30 resting = 11:30
+
+      NEW PLAN
+      Arrives at Sidney on day 2 Mon 06:30. Work starts on day 2 Mon 06:30.
+
+      From              For  Doing
+      day 1 Sun 20:00  5:00  driving to Cedar
+      day 2 Mon 01:00  0:30  resting at Cedar
+      day 2 Mon 01:30  5:00  driving to Sidney
+      day 2 Mon 06:30  1:00  working at Sidney
+
+      Stop    Arrives          Driving margin                    Margin at the stop
+      Cedar   day 2 Mon 01:00  3:00 to the limit between breaks  lot fills in 17:00
+      Sidney  day 2 Mon 06:30  1:00 to the driving limit         dock is always open
+
+      In all: 10:00 driving + 1:00 working + 0:00 waiting + 0:30 resting = 11:30
+
+      Only the new plan is valid.
+
+      """
+
+    expect run_command("trip notes") == CommandResult { stdout }
+  })
+}
+
+test "a weekend at a lot is a restart" with scenarios {
+  with_tool(() => {
+    route = [
+      lot_json("Cedar", "4:00"),
+      dock_json("Mill", "1:00", "Mon-Fri 07:00-20:00", "2:00", more: `, "max_wait": "0:00"`),
+      dock_json("Sidney", "4:00", "Mon-Fri 06:00-16:00", "1:30"),
+    ]
+
+    used = `, "used": {"shift": "5:00", "driving": "3:00", "driving_since_break": "1:00", "weekly": "66:00"}`
+    write_file("trip", trip_json("Fri 14:00", route, more: used, weekly: "70:00"))
+    write_file("notes", "lot,full\nCedar,Sun-Thu 18:00-05:00\n")
+    stdout = """
+      OLD PLAN
+      NOT VALID: it passes the weekly limit on the way to Mill.
+      Arrives at Sidney on day 4 Mon 13:00. Work starts on day 4 Mon 13:00.
+
+      From               For  Doing
+      day 1 Fri 14:00   4:00  driving to Cedar
+      day 1 Fri 18:00  10:00  resting at Cedar
+      day 2 Sat 04:00   1:00  driving to Mill
+      day 2 Sat 05:00  50:00  waiting at Mill
+      day 4 Mon 07:00   2:00  working at Mill
+      day 4 Mon 09:00   4:00  driving to Sidney
+      day 4 Mon 13:00   1:30  working at Sidney
+
+      Stop    Arrives          Driving margin               Margin at the stop
+      Cedar   day 1 Fri 18:00  0:00 to the weekly limit     lot fills in 48:00
+      Mill    day 2 Sat 05:00  1:00 past the weekly limit   dock opens in 50:00
+      Sidney  day 4 Mon 13:00  57:00 past the weekly limit  dock closes in 3:00
+
+      In all: 9:00 driving + 3:30 working + 50:00 waiting + 10:00 resting = 72:30
+
+      NEW PLAN
+      Arrives at Sidney on day 4 Mon 13:00. Work starts on day 4 Mon 13:00.
+
+      From               For  Doing
+      day 1 Fri 14:00   4:00  driving to Cedar
+      day 1 Fri 18:00  60:00  resting at Cedar (restart)
+      day 4 Mon 06:00   1:00  driving to Mill
+      day 4 Mon 07:00   2:00  working at Mill
+      day 4 Mon 09:00   4:00  driving to Sidney
+      day 4 Mon 13:00   1:30  working at Sidney
+
+      Stop    Arrives          Driving margin                    Margin at the stop
+      Cedar   day 1 Fri 18:00  0:00 to the weekly limit          lot fills in 48:00
+      Mill    day 4 Mon 07:00  7:00 to the limit between breaks  dock closes in 13:00
+      Sidney  day 4 Mon 13:00  3:00 to the limit between breaks  dock closes in 3:00
+
+      In all: 9:00 driving + 3:30 working + 0:00 waiting + 60:00 resting = 72:30
+
+      Only the new plan is valid.
+
+      """
+
+    expect run_command("trip notes") == CommandResult { stdout }
   })
 }

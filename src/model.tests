@@ -150,7 +150,7 @@ pub fn with_days(trip: Trip, seed: u64) -> Trip {
     }
   }
 
-  Trip { ..trip, departs: rng.below(7) * day + trip.departs, route }
+  Trip { ..trip, departs: rng.below(7) * day + trip.departs, has_weekday: true, route }
 }
 
 fn add_days(edit rng: random.Rng, edit hours: [Period]) {

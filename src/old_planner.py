@@ -8,6 +8,7 @@ def old_place(place):
         case Site.lot():
             return last_lot.Lot(place.drive)
         case Site.dock(dock):
+            # The days are left off, so it takes each period to hold every day.
             hours = [(period.start, period.length) for period in dock.open]
             return last_lot.Dock(place.drive, hours, dock.work)
 
@@ -18,7 +19,7 @@ def without_weekly(record):
 
 def stops(trip):
     route = [old_place(place) for place in trip.route]
-    clock = last_lot.Clock(trip.departs, **without_weekly(trip.duty))
+    clock = last_lot.Clock(trip.departs % last_lot.DAY, **without_weekly(trip.duty))
     limits = last_lot.Limits(**without_weekly(trip.limits))
     try:
         return OldAnswer.stops([OldStop(*stop) for stop in last_lot.plan(route, clock, limits)])

@@ -26,6 +26,11 @@ test "it isn't told of the weekly limit" {
   expect old_rests(trip_with_left("1:00", "06:00", [lot("1:00"), dock("1:00")])) == [0, 0, 0]
 }
 
+test "it takes a dock's hours to hold every day" {
+  route = [dock("1:00", "Mon_12:00-14:00 Tue_02:00-03:00"), lot("1:00"), dock("1:00")]
+  expect old_rests(trip_at("Sat 00:00", route)) == [0, 0, 0, 0]
+}
+
 test "it says where it's stranded" {
   expect old_rests(trip_at("06:00", [lot("1:00"), dock("8:01")])) fails :stranded(1)
 }

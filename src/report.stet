@@ -2,7 +2,7 @@
 import printf
 import unicode
 import ./comparison { Comparison, Delay, NewPlan, OldPlan }
-import ./daily { length_text, time_text }
+import ./daily { length_text }
 import ./itinerary { Fault, Itinerary }
 import ./logbook { Activity, Entry, Logbook }
 import ./margins
@@ -51,8 +51,8 @@ fn itinerary_text(trip: Trip, itinerary: Itinerary) -> Text {
   last = itinerary.visits.size - 1
   work_starts = itinerary.visits[last].starts_work()
   lines = [
-    "Arrives at {name(trip, last)} on {time_text(itinerary.arrival())}."
-      + " Work starts on {time_text(work_starts)}.",
+    "Arrives at {name(trip, last)} on {trip.time_text(itinerary.arrival())}."
+      + " Work starts on {trip.time_text(work_starts)}.",
     "",
     log_table(trip, logbook),
     margin_table(trip, itinerary),
@@ -65,7 +65,11 @@ fn itinerary_text(trip: Trip, itinerary: Itinerary) -> Text {
 fn log_table(trip: Trip, logbook: Logbook) -> Text {
   var rows: List<List<Text>> = [["From", "For", "Doing"]]
   for entry in logbook.entries {
-    rows.push([time_text(entry.start), length_text(entry.end - entry.start), doing(trip, entry)])
+    rows.push([
+      trip.time_text(entry.start),
+      length_text(entry.end - entry.start),
+      doing(trip, entry),
+    ])
   }
 
   unicode.format_table(rows, [:left, :right])
@@ -86,7 +90,7 @@ fn margin_table(trip: Trip, itinerary: Itinerary) -> Text {
     if place.site is :lot(_) and visit.resting == 0 { continue }
     rows.push([
       name(trip, at),
-      time_text(visit.arrives()),
+      trip.time_text(visit.arrives()),
       margins.driving_margin(visit, trip.limits).text(),
       margins.place_margin(visit, place),
     ])

@@ -39,8 +39,10 @@ pub fn dock(
 
 // The start is added, so the first of `places` is at position 1 on the route.
 pub fn trip_at(departs: Str, places: [Place], duty: Duty = Duty {}) -> Trip {
+  time = TimeOfDay.read(departs) else panic("not a time of day")
   Trip {
-    departs: (TimeOfDay.read(departs) else panic("not a time of day")).minute,
+    departs: time.minute_of_week(),
+    has_weekday: time.weekday is not none,
     limits: usual_limits,
     duty,
     route: [lot("0:00")] + places,

@@ -71,12 +71,12 @@ test "it leaves late, so that a wait at a dock doesn't use up the week" {
 }
 
 test "a rest can be stretched by a minute short of a week" {
-  trip = trip_at("06:00", [dock("0:01", "Mon_16:00-16:01", max_wait: 0)], Duty { shift: 900 })
+  trip = trip_at("Mon 06:00", [dock("0:01", "Mon_16:00-16:01", max_wait: 0)], Duty { shift: 900 })
   expect best_rests(trip) == [600 + week - 1, 0]
 }
 
 test "the longest restart that can be asked for can be stretched as far" {
-  trip = trip_with_left("0:00", "06:00", [dock("0:01", "Thu_21:59-22:00", max_wait: 0)])
+  trip = trip_with_left("0:00", "Mon 06:00", [dock("0:01", "Thu_21:59-22:00", max_wait: 0)])
   weekly = WeeklyLimit { on_duty: 70 * 60, restart_length: minutes("9999:59") }
   longest = Trip { ..trip, limits: Limits { ..trip.limits, weekly } }
   expect best_rests(longest) == [minutes("9999:59") + week - 1, 0]

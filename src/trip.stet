@@ -1,5 +1,5 @@
 // What the driver asks for: a fixed route, the limits to keep, and when they can leave.
-import ./daily { Cycle, MinuteOfWeek, Minutes, Period }
+import ./daily { Cycle, MinuteOfWeek, Minutes, Period, Time, TimeOfDay, day }
 import ./duty { Duty, Limits }
 
 pub data Dock {
@@ -23,10 +23,21 @@ pub fn Place.cycle(self) -> Cycle {
 
 // The route begins where the truck is parked, which is a lot that has room for it. It ends at a
 // dock.
-pub data Trip { departs: MinuteOfWeek, limits: Limits, duty: Duty, route: List<Place> }
-  where route.size >= 2, route[route.size - 1].site is :dock(_)
+pub data Trip {
+  departs: MinuteOfWeek,
+  has_weekday: Bool = false,  // whether the driver said which day that is
+  limits: Limits,
+  duty: Duty,
+  route: List<Place>,
+} where route.size >= 2, route[route.size - 1].site is :dock(_)
 
 // How often all of the hours on the route repeat.
 pub fn Trip.cycle(self) -> Cycle {
   if @route.all(place => place.cycle() is :daily) { :daily } else { :weekly }
+}
+
+// As in "day 3 06:00" or "day 3 Sun 06:00". The trip begins on day 1.
+pub fn Trip.time_text(self, time: Time) -> Text {
+  weekday = if @has_weekday { time / day % 7 } else { none }
+  "day {time / day - @departs / day + 1} {TimeOfDay { minute: time % day, weekday }}"
 }

@@ -19,7 +19,7 @@ data TripFile {
   route: Route,
 }
   where used?.weekly is none or limits.weekly is not none, "used.weekly needs limits.weekly",
-    not route.any(entry => entry.has_days()),
+    departs.weekday is not none or not route.any(entry => entry.has_days()),
     "departs needs a day, as in Fri 09:45, since a dock's hours have days"
 
 data LimitsEntry {
@@ -102,12 +102,13 @@ fn PlaceEntry.has_days(self) -> Bool {
   self is :dock(dock) and dock.open.any(period => period.days is not none)
 }
 
-fn PlaceEntry.place(self, notes: LotNotes) -> Place {
+fn PlaceEntry.place(self, notes: LotNotes, has_weekday: Bool) -> Place {
   match self {
-    :lot(LotEntry { name, drive }) => Place {
-      name,
-      drive: drive.minutes,
-      site: :lot(notes.full_hours(name).map(period => period.every_day())),
+    :lot(LotEntry { name, drive }) => {
+      // A driver who doesn't give a day could get there on any.
+      noted = notes.full_hours(name)
+      full = if has_weekday { noted } else { noted.map(period => period.every_day()) }
+      Place { name, drive: drive.minutes, site: :lot(full) }
     }
     :dock(DockEntry { name, drive, open, work, max_wait }) => {
       dock = Dock { open, work: work.minutes, max_wait: max_wait?.minutes }
@@ -132,10 +133,12 @@ pub fn parse(bytes: [u8], notes: LotNotes) -> Trip {
   // The truck already has its space at the start, whatever the notes say.
   start = Place { name: file.start, drive: 0, site: :lot([]) }
   limits = file.limits.limits()
+  has_weekday = file.departs.weekday is not none
   Trip {
-    departs: file.departs.minute,
+    departs: file.departs.minute_of_week(),
+    has_weekday,
     limits,
     duty: file.used.map(used => used.duty(limits)) else Duty {},
-    route: [start] + file.route.map(entry => entry.place(notes)),
+    route: [start] + file.route.map(entry => entry.place(notes, has_weekday)),
   }
 }

@@ -19,6 +19,14 @@ test "every field is read, and notes apply to the lots ahead but not to the star
     == trip_at("09:00", route, Duty { shift: 180, driving: 120, driving_since_break: 60 })
 }
 
+test "a note keeps its days only if the trip has one" {
+  var notes = LotNotes()
+  notes.add(lot_notes.parse("lot,full\nLot,Sun-Thu 18:00-05:00\n"))
+  expect parse(sample, notes).route[1] == lot("7:00", "18:00-05:00")
+  expect parse(sample.replace("09:00", "Mon 09:00"), notes).route[1]
+    == lot("7:00", "Sun-Thu_18:00-05:00")
+}
+
 // The complaint about the sample with one part changed.
 fn complaint(part: Str, changed: Str) -> Text {
   _ = parse(sample.replace(part, changed), LotNotes()) catch e { return "{e}" }
@@ -26,7 +34,8 @@ fn complaint(part: Str, changed: Str) -> Text {
 }
 
 test "a mistake is refused with where and why" {
-  expect complaint(`"09:00"`, `"24:00"`) == `"departs": must be a time of day, from 00:00 to 23:59`
+  expect complaint(`"09:00"`, `"24:00"`)
+    == `"departs": must be a time of day, from 00:00 to 23:59, after any day, such as Fri`
   expect complaint(`"7:00"`, `"7h"`)
     == `"route[0].drive": must be hours and minutes, from 0:00 to 9999:59`
   expect complaint(`"0:30"`, each(`"0:00"`, `"10:01"`))
