@@ -1,16 +1,20 @@
 """Runs the built program on a trip, and checks every line that it prints.
 
 Only the new plan's stops are taken from the output. The old plan's stops, and both plans' times,
-faults, margins and totals, are worked out here from the rules. All times are in minutes.
+faults, margins and totals, are worked out here from the rules. All times are in minutes, from
+the start of a Monday.
 """
 import json
 import os
 import re
 import subprocess
 from dataclasses import asdict, dataclass, replace
+from functools import cache
 from itertools import zip_longest
 
 DAY = 24 * 60
+WEEK = 7 * DAY
+WEEKDAYS = ["Mon", "Tue", "Wed", "Thu", "Fri", "Sat", "Sun"]
 
 
 @dataclass
@@ -20,23 +24,46 @@ class Limits:
     driving_between_breaks: int
     break_length: int
     rest_length: int
+    weekly: int | None = None
+    restart_length: int | None = None
+
+    def is_restart(self, minutes):
+        return self.weekly is not None and minutes >= self.restart_length
+
+
+@cache
+def spans(hours):
+    """Returns when a period starts and how long it lasts, for each day of the week that it's on."""
+    start, end, first, last = (*hours, 0, 6)[:4]
+    weekdays = [first]
+    while weekdays[-1] != last:
+        weekdays.append((weekdays[-1] + 1) % 7)
+    size = end - start if start < end else DAY - start + end
+    return [(weekday * DAY + start, size) for weekday in weekdays]
 
 
 @dataclass
 class Place:
     name: str
     drive: int
-    hours: list  # when a lot is full or a dock is open, as (from, until) pairs
+    hours: list  # when a lot is full or a dock is open, as (from, until) or (from, until, day, day)
     is_dock: bool = False
     work: int = 0
     max_wait: int | None = None
 
+    def spans(self):
+        return [span for hours in self.hours for span in spans(hours)]
+
     def is_listed(self, now):
-        minute = now % DAY
-        return any(a <= minute < b if a < b else not b <= minute < a for a, b in self.hours)
+        return any((now - start) % WEEK < size for start, size in self.spans())
 
     def until(self, now, is_listed):
-        return next((wait for wait in range(DAY) if self.is_listed(now + wait) == is_listed), None)
+        edges = [edge for start, size in self.spans() for edge in (start, start + size)]
+        waits = sorted([0, *((edge - now) % WEEK for edge in edges)])
+        return next((wait for wait in waits if self.is_listed(now + wait) == is_listed), None)
+
+    def without_days(self):
+        return replace(self, hours=[hours[:2] for hours in self.hours])
 
 
 @dataclass
@@ -45,18 +72,22 @@ class Driver:
     shift_began: int | None = None
     driven: int = 0
     since_break: int = 0
+    since_restart: int = 0
 
     def after_work(self, minutes):
         began = self.now if self.shift_began is None and minutes > 0 else self.shift_began
-        return replace(self, now=self.now + minutes, shift_began=began)
+        since_restart = self.since_restart + minutes
+        return replace(self, now=self.now + minutes, shift_began=began, since_restart=since_restart)
 
     def after_drive(self, minutes):
         driven, since_break = self.driven + minutes, self.since_break + minutes
         return replace(self.after_work(minutes), driven=driven, since_break=since_break)
 
     def after_stop(self, minutes, limits):
-        if minutes >= limits.rest_length:
+        if limits.is_restart(minutes):
             return Driver(self.now + minutes)
+        if minutes >= limits.rest_length:
+            return Driver(self.now + minutes, since_restart=self.since_restart)
         since_break = 0 if minutes >= limits.break_length else self.since_break
         return replace(self, now=self.now + minutes, since_break=since_break)
 
@@ -67,6 +98,8 @@ class Driver:
             (limits.shift - shift, "shift limit"),
             (limits.driving_between_breaks - self.since_break, "limit between breaks"),
         ]
+        if limits.weekly is not None:
+            margins.append((limits.weekly - self.since_restart, "weekly limit"))
         return min(margins, key=lambda margin: margin[0])
 
 
@@ -75,18 +108,24 @@ class Trip:
     driver: Driver
     limits: Limits
     route: list  # The first place is the start.
+    has_weekday: bool = False
+
+    def moment(self, now):
+        weekday = f" {WEEKDAYS[now // DAY % 7]}" if self.has_weekday else ""
+        number = now // DAY - self.driver.now // DAY + 1
+        return f"day {number}{weekday} {now % DAY // 60:02}:{now % 60:02}"
+
+    def without_days(self):
+        return replace(self, route=[place.without_days() for place in self.route])
 
 
 def length(minutes):
     return f"{minutes // 60}:{minutes % 60:02}"
 
 
-def moment(now):
-    return f"day {now // DAY + 1} {now % DAY // 60:02}:{now % 60:02}"
-
-
 def period(hours):
-    return f"{length(hours[0])}-{length(hours[1])}"
+    days = "-".join(WEEKDAYS[at] for at in dict.fromkeys(hours[2:]))
+    return f"{days} {length(hours[0])}-{length(hours[1])}".strip()
 
 
 def trip_json(trip):
@@ -99,10 +138,12 @@ def trip_json(trip):
         return fields
 
     driver = trip.driver
+    weekday = f"{WEEKDAYS[driver.now // DAY]} " if trip.has_weekday else ""
+    limits = asdict(trip.limits).items()
     fields = {
         "start": trip.route[0].name,
-        "departs": length(driver.now),
-        "limits": {name: length(minutes) for name, minutes in asdict(trip.limits).items()},
+        "departs": weekday + length(driver.now % DAY),
+        "limits": {name: length(minutes) for name, minutes in limits if minutes is not None},
         "route": list(map(entry, trip.route[1:])),
     }
     if driver.shift_began is not None:
@@ -111,6 +152,8 @@ def trip_json(trip):
             "driving": length(driver.driven),
             "driving_since_break": length(driver.since_break),
         }
+    if trip.limits.weekly is not None and ("used" in fields or driver.since_restart > 0):
+        fields.setdefault("used", {})["weekly"] = length(driver.since_restart)
     return json.dumps(fields)
 
 
@@ -148,7 +191,8 @@ def drive_through(driver, places, limits):
 
 def old_stops(trip):
     """Stops only where the next lot is out of reach. Also returns where it's stranded, if it is."""
-    route, limits, driver, stops = trip.route, trip.limits, trip.driver, {}
+    route, limits = trip.without_days().route, replace(trip.limits, weekly=None)
+    driver, stops = trip.driver, {}
     ends = [at for at, place in enumerate(route) if not place.is_dock] + [len(route) - 1]
     for here, ahead in zip(ends, ends[1:]):
         for stay in (0, limits.break_length, limits.rest_length):
@@ -176,6 +220,7 @@ def place_margin(place, now):
 def follow(trip, stops):
     """Returns the rows to be printed for these stops, the arrival, and whether they're valid."""
     driver, log, margins, faults = trip.driver, [], [], []
+    moment = trip.moment
     totals = dict.fromkeys(["driving", "working", "waiting", "resting"], 0)
     for place in trip.route:
         name, stay, now = place.name, stops.get(place.name, 0), driver.now
@@ -206,6 +251,8 @@ def follow(trip, stops):
                 now += minutes
                 totals[activity] += minutes
                 doing = f"{activity} {'to' if activity == 'driving' else 'at'} {name}"
+                if activity == "resting" and trip.limits.is_restart(minutes):
+                    doing += " (restart)"
                 log.append((start, now, doing))
 
     arrives, starts = moment(arrived.now), moment(arrived.now + wait)
@@ -247,6 +294,8 @@ def audit(trip, rng):
     result = run(trip, rng)
     printed = result.stdout
     assert result.stderr == "", result.stderr
+    if not trip.has_weekday:
+        trip = trip.without_days()
 
     stops, stranded_at = old_stops(trip)
     old_rows, old_arrival, is_old_valid = follow(trip, stops)
@@ -259,7 +308,7 @@ def audit(trip, rng):
         assert not is_old_valid, "the old plan shows that there's a way"
         new_rows, verdict = [[refusal[0]]], "There's no valid itinerary for this trip."
     else:
-        stays = re.findall(r"(\d+):(\d\d)  resting at (.+)", new_part)
+        stays = re.findall(r"(\d+):(\d\d)  resting at (.+?)(?: \(restart\))?\n", new_part)
         new_stops = {name: int(hours) * 60 + int(minutes) for hours, minutes, name in stays}
         new_rows, arrival, is_valid = follow(trip, new_stops)
         assert is_valid, new_rows[0]

@@ -1,8 +1,9 @@
 #!/usr/bin/env python3
-"""Audits what the built program prints for 600 random trips, timed to the minute.
+"""Audits what the built program prints for 1,000 random trips, timed to the minute.
 
-400 are of ordinary size. The rest are shrunk, so that stops and savings are a few minutes long.
-100 of each size are delivery rounds, which have many docks and usually two valid plans.
+400 of the first 600 are of ordinary size. The rest are shrunk, so that stops and savings are a few
+minutes long. 100 of each size are delivery rounds, which have many docks and usually two valid
+plans. The other 400 are of the same kinds, with days, a weekly limit or both.
 """
 import random
 from dataclasses import replace
@@ -60,8 +61,34 @@ def random_round(rng, hour):
     return trip
 
 
+def random_days(rng, hours):
+    first = rng.randrange(7)
+    return hours + rng.choice([(), (first, first), (first, rng.randrange(7)), (0, 4)])
+
+
+def by_the_week(rng, hour):
+    """The notes may have days even when the trip has none."""
+    trip = rng.choice([random_trip, random_trip, random_round])(rng, hour)
+    has_weekday, has_limit = rng.choice([(True, False), (False, True), (True, True)])
+    driver, limits = trip.driver, trip.limits
+    for place in trip.route:
+        if has_weekday or not place.is_dock:
+            place.hours = [random_days(rng, hours) for hours in place.hours]
+    if has_weekday:
+        later = rng.randrange(7) * DAY
+        driver.now += later
+        if driver.shift_began is not None:
+            driver.shift_began += later
+    if has_limit:
+        limits.weekly = rng.randint(5 * hour, 30 * hour)
+        limits.restart_length = limits.rest_length + rng.choice([0, rng.randint(1, 30 * hour)])
+        driver.since_restart = driver.driven + rng.choice([0, rng.randint(0, limits.weekly)])
+    return replace(trip, has_weekday=has_weekday)
+
+
 kinds = [(random_trip, 60)] * 300 + [(random_trip, 4)] * 100
 kinds += [(random_round, 60)] * 100 + [(random_round, 4)] * 100
+kinds += [(by_the_week, 60)] * 300 + [(by_the_week, 4)] * 100
 printed = ""
 for seed, (make_trip, hour) in enumerate(kinds):
     rng = random.Random(seed)
@@ -79,6 +106,12 @@ phrases = [
     "none left under the driving limit",
     "none left under the shift limit",
     "none left under the limit between breaks",
+    "to the weekly limit",
+    "past the weekly limit",
+    "none left under the weekly limit",
+    "passes the weekly limit",
+    " (restart)",
+    "day 2 Mon",
     "lot fills in",
     "lot is FULL",
     "no notes on this lot",
