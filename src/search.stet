@@ -138,6 +138,7 @@ fn Frontier.drive_to(self, at: Size, trip: Trip) -> List<Arrival> {
 
   (place, limits) = (trip.route[at], trip.limits)
   var arrivals = List<Arrival>()
+  arrivals.reserve(@by_minute.sum(candidates => candidates.size))
   for minute, candidates in @by_minute {
     for index, Candidate { progress, stop_count, last_stop } in candidates {
       invariant every arrival in arrivals { arrival.is_real(trip, at) }
@@ -161,7 +162,7 @@ fn Frontier.drive_to(self, at: Size, trip: Trip) -> List<Arrival> {
 fn Arrival.has_room(self, at: Size, trip: Trip) -> Bool {
   claim if @is_real(trip, at) { result == @can_park(trip, at) }
 
-  Visit { ..@visit, resting: 1 }.fault(trip.route[at], trip.limits) is none
+  trip.route[at].site is :lot(full) and not daily.covers(full, @visit.arrives())
 }
 
 // Every worthwhile way to leave the place at position `at`.
@@ -171,7 +172,12 @@ fn departures(arrivals: [Arrival], at: Size, trip: Trip, cycle: Cycle) -> Fronti
   claim result.is_real(trip, at + 1)
   claim every arrival in arrivals { result.covers_moves(arrival, trip, at) }
 
-  var parking = arrivals.filter(arrival => arrival.has_room(at, trip))
+  // These are borrowed, since copying them slows the whole search.
+  var parking = List<read Arrival>()
+  for arrival in arrivals {
+    if arrival.has_room(at, trip) { parking.push(arrival) }
+  }
+
   parking.sort_by_int(arrival => arrival.visit.arrives())
 
   // Longer kinds of stop go first, so that a truck that lingers into one is already covered. The
@@ -197,7 +203,9 @@ fn departures(arrivals: [Arrival], at: Size, trip: Trip, cycle: Cycle) -> Fronti
       trip.limits,
     )
 
-    frontier.add_stays(arrival, at, rest_length, longest_stop, trip)
+    if rest_length < longest_stop {
+      frontier.add_stays(arrival, at, rest_length, longest_stop, trip)
+    }
   }
 
   for index, arrival in reverse parking {
