@@ -1,7 +1,7 @@
 // Proves that watching the duty clock is the same as keeping the limits in safety.stet.
-import ./duty { Duty, Limits }
+import ./duty { Duty, Limits, WeeklyLimit }
 import ./itinerary { Visit }
-import ./safety { driven, drives_within, has_no_stop, is_on_duty, on_duty_from }
+import ./safety { driven, drives_within, has_no_stop, is_on_duty, on_duty_from, time_on_duty }
 import ./trip { Trip }
 
 // `next` is the duty clock at the end of `visit`.
@@ -128,6 +128,19 @@ proof fn shift_clock_decides(trip: Trip, visits: [Visit]) {
   }
 }
 
+// The weekly clock holds the time on duty since the last restart.
+proof fn weekly_clock_decides(trip: Trip, visits: [Visit], limit: WeeklyLimit) {
+  require keeps_clock(trip, visits), trip.limits.weekly == limit
+  claim safety.weeks_within(trip, visits) == every visit in visits {
+    visit.driving == 0 or visit.from.duty.weekly + visit.driving <= limit.on_duty
+  }
+
+  prove every at in 0..visits.size {
+    visits[at].from.duty.weekly
+      == time_on_duty(visits, trip.duty.weekly, stretch_start(visits, limit.restart_length, at), at)
+  }
+}
+
 pub proof fn clock_decides(trip: Trip, visits: [Visit]) {
   require keeps_clock(trip, visits)
   claim safety.is_valid(trip, visits) == every at in 0..visits.size {
@@ -148,4 +161,5 @@ pub proof fn clock_decides(trip: Trip, visits: [Visit]) {
     visits, trip.duty.driving_since_break, limits.break_length, limits.driving_between_breaks,
   )
   shift_clock_decides(trip, visits)
+  if limits.weekly is some(limit) { weekly_clock_decides(trip, visits, limit) }
 }

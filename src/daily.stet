@@ -149,17 +149,38 @@ pub fn Cycle.minute(self, time: Time) -> MinuteOfWeek {
   }
 }
 
+// The same for a proof, whose times have no bounds.
+pub spec fn minute_in(cycle: Cycle, time: Int) -> Int {
+  match cycle {
+    :daily => time.floor_mod(day)
+    :weekly => time.floor_mod(week)
+  }
+}
+
 spec fn is_on(period: Period, weekday: Int) -> Bool {
   Days { first, last } = period.days else return true
   if first <= last { first <= weekday <= last } else { weekday >= first or weekday <= last }
 }
 
-// The time is in a period that began today, or in one that began yesterday.
+// The time is in the period as it began today, or as it began yesterday.
+spec fn is_during(period: Period, time: Int) -> Bool {
+  (period.start <= time % day < period.start + period.length and is_on(period, time / day % 7))
+    or (time % day + day < period.start + period.length and is_on(period, (time / day + 6) % 7))
+}
+
 pub spec fn is_within(hours: [Period], time: Int) -> Bool {
-  any period in hours {
-    (period.start <= time % day < period.start + period.length and is_on(period, time / day % 7))
-      or (time % day + day < period.start + period.length and is_on(period, (time / day + 6) % 7))
-  }
+  any period in hours { is_during(period, time) }
+}
+
+// Whole cycles make no difference.
+pub proof fn hours_repeat(hours: [Period], time: Int, other: Int) {
+  require time >= 0, other >= 0
+  require minute_in(Cycle.of(hours), time) == minute_in(Cycle.of(hours), other)
+  claim is_within(hours, time) == is_within(hours, other)
+
+  prove time % day == other % day
+  prove Cycle.of(hours) is :daily or time / day % 7 == other / day % 7
+  prove Cycle.of(hours) is :daily or (time / day + 6) % 7 == (other / day + 6) % 7
 }
 
 // How many days it is from the day of this time to one on which the period starts.
@@ -174,8 +195,14 @@ pub fn Period.covers(self, time: Time) -> Bool {
 }
 
 fn Period.until_next_start(self, time: Time) -> MinuteOfWeek {
-  wait = (@start - time).floor_mod(day)
-  wait + @days_to_go(time + wait) * day
+  claim if not is_during(self, time) {
+    is_during(self, time + result)
+      and every sooner in time..time + result { not is_during(self, sooner) }
+  }
+
+  now = time % week
+  wait = (@start - now).floor_mod(day)
+  wait + @days_to_go(now + wait) * day
 }
 
 pub fn covers(hours: [Period], time: Time) -> Bool {
@@ -205,8 +232,13 @@ pub fn until_end(hours: [Period], time: Time) -> MinuteOfWeek? {
       and every sooner in time..time + wait { is_within(hours, sooner) }
   }
 
-  for wait in 0..Cycle.of(hours).length {
+  cycle = Cycle.of(hours)
+  for wait in 0..cycle.length {
     if not covers(hours, time + wait) { return wait }
+  }
+
+  prove every later in time..time + week { is_within(hours, later) } by {
+    hours_repeat(hours, later, time + minute_in(cycle, later - time))
   }
 
   none

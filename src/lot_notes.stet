@@ -82,6 +82,13 @@ pub spec fn is_noted(notes: [Note], key: Text, period: Period) -> Bool {
   any note in notes { lot_key(note.lot) == key and note.full == period }
 }
 
+// The period that a noted one stands for on a trip. Its days only count if the trip has one.
+pub spec fn counts_as(noted: Period, period: Period, has_weekday: Bool) -> Bool {
+  period.start == noted.start
+    and period.length == noted.length
+    and if has_weekday { period.days == noted.days } else { period.days is none }
+}
+
 pub spec fn LotNotes.lists(self, key: Text, period: Period) -> Bool {
   @full_by_lot.get(key) is some(full) and full.has(period)
 }

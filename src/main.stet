@@ -6,7 +6,7 @@ import io
 import system
 import ./comparison
 import ./daily { Period }
-import ./lot_notes { LotNotes, Note, lot_key }
+import ./lot_notes { LotNotes, Note, counts_as, lot_key }
 import ./report
 import ./trip { Trip }
 import ./trip_file
@@ -50,7 +50,11 @@ fn read_trip(options: Options) -> Trip {
   claim if succeeds {
     every place in result.route[1..] {
       if place.site is :lot(full) {
-        every period: Period { full.has(period) == was_noted(lot_key(place.name), period) }
+        every period: Period {
+          full.has(period) == any noted: Period {
+            was_noted(lot_key(place.name), noted) and counts_as(noted, period, result.has_weekday)
+          }
+        }
       }
     }
   }

@@ -1,7 +1,7 @@
 // A trip as a series of moves, each to the next place on the route. It's only for proofs. The
 // search is proved in these terms, and `moves_decide` ties them to the rules in safety.stet.
 import ./clock_proof { keeps_clock }
-import ./daily { Cycle, Stay, day, week }
+import ./daily { Cycle, Stay, minute_in }
 import ./duty { Limits }
 import ./itinerary { Progress, Visit }
 import ./safety
@@ -29,17 +29,12 @@ pub spec fn truck_at(progress: Progress, stop_count: Int) -> Truck {
   }
 }
 
-pub spec fn Truck.minute(self, cycle: Cycle) -> Int {
-  match cycle {
-    :daily => @now.floor_mod(day)
-    :weekly => @now.floor_mod(week)
-  }
-}
+pub spec fn Truck.minute(self, cycle: Cycle) -> Int { minute_in(cycle, @now) }
 
 spec fn wait_at(place: Place, time: Int) -> Int {
   match place.site {
     :lot(_) => 0
-    :dock(dock) => daily.until_start(dock.open, time.floor_mod(week)) else 0
+    :dock(dock) => daily.until_start(dock.open, minute_in(place.cycle(), time)) else 0
   }
 }
 
@@ -77,7 +72,7 @@ pub spec fn Truck.can_visit(self, place: Place, stay: Int, limits: Limits) -> Bo
       and @shift + place.drive <= limits.shift
       and if limits.weekly is some(limit) { @weekly + place.drive <= limit.on_duty } else { true })
   is_in_reach and match place.site {
-    :lot(full) => stay == 0 or not daily.is_within(full, arrives.floor_mod(week))
+    :lot(full) => stay == 0 or not daily.is_within(full, minute_in(place.cycle(), arrives))
     :dock(dock) => stay == 0
       and if dock.max_wait is some(longest) { wait_at(place, arrives) <= longest } else { true }
   }
@@ -128,13 +123,20 @@ pub proof fn visit_is_move(place: Place, visit: Visit, stop_count: Int, limits: 
   claim truck.can_visit(place, visit.resting, limits)
     == (clock_proof.clock_allows(visit, limits) and safety.stops_lawfully(place, visit))
 
-  // Both waits end as the dock first opens, so neither is the shorter.
-  if place.site is :dock(dock) {
-    arrives = safety.arrives(visit)
-    wait = wait_at(place, arrives)
-    prove daily.is_within(dock.open, arrives % week + visit.waiting)
-    prove daily.is_within(dock.open, arrives + wait)
-    prove wait == visit.waiting
+  arrives = safety.arrives(visit)
+  minute = minute_in(place.cycle(), arrives)
+  match place.site {
+    :lot(full) => daily.hours_repeat(full, arrives, minute)
+
+    // Both waits end as the dock first opens, so neither is the shorter.
+    :dock(dock) => {
+      wait = wait_at(place, arrives)
+      daily.hours_repeat(dock.open, arrives + visit.waiting, minute + visit.waiting)
+      daily.hours_repeat(dock.open, arrives + wait, minute + wait)
+      prove daily.is_within(dock.open, minute + visit.waiting)
+      prove daily.is_within(dock.open, arrives + wait)
+      prove wait == visit.waiting
+    }
   }
 }
 
@@ -205,6 +207,19 @@ pub proof fn winner_can_follow(
   claim winner.served(place)
     .parked(stay, limits)
     .beats(loser.served(place).parked(stay, limits), cycle)
+
+  prove minute_in(place.cycle(), winner.now + place.drive)
+    == minute_in(place.cycle(), loser.now + place.drive)
+}
+
+// If a parked truck beats another, it still does when both stay a minute longer.
+pub proof fn winner_can_linger(truck: Truck, stay: Int, limits: Limits, cycle: Cycle) {
+  require stay > 0, truck.driving >= 0, truck.driving_since_break >= 0, truck.weekly >= 0
+  claim every other: Truck {
+    if truck.parked(stay, limits).beats(other, cycle) {
+      truck.parked(stay + 1, limits).beats(other.lingering(1), cycle)
+    }
+  }
 }
 
 pub proof fn start_is_allowed(trip: Trip, stays: [Int], count: Int) {

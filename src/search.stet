@@ -128,6 +128,7 @@ fn Frontier.add_stays(
     stop = Frozen.of(Stop { place: at, minutes, earlier: arrival.last_stop })
     proof leaving_is_real(trip, at, arrival, minutes, stop)
     @add(Candidate { ..candidate, last_stop: stop })
+    proof moves.winner_can_linger(truck, minutes, trip.limits, @cycle)
   }
 }
 

@@ -2,7 +2,7 @@
 import json { Json }
 import ./daily { Length, Minutes, Period, TimeOfDay }
 import ./duty { Duty, Limits, WeeklyLimit }
-import ./lot_notes { LotNotes, lot_key }
+import ./lot_notes { LotNotes, counts_as, lot_key }
 import ./trip { Dock, Place, Trip }
 
 type Name = Text where not it.is_blank(), "can't be blank"
@@ -123,7 +123,11 @@ pub fn parse(bytes: [u8], notes: LotNotes) -> Trip {
   claim if succeeds {
     every place in result.route[1..] {
       if place.site is :lot(full) {
-        every period: Period { full.has(period) == notes.lists(lot_key(place.name), period) }
+        every period: Period {
+          full.has(period) == any noted: Period {
+            notes.lists(lot_key(place.name), noted) and counts_as(noted, period, result.has_weekday)
+          }
+        }
       }
     }
   }
