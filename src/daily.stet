@@ -129,7 +129,16 @@ fn read_hours(text: Str) -> Period? {
   Period { start, length: try PeriodLength.of(end - start + if end < start { day } else { 0 }) }
 }
 
-pub fn Period.every_day(self) -> Period { Period { ..self, days: none } }
+pub fn Period.every_day(self) -> Period {
+  // A time that it leaves out is outside the period, whichever day of the week it really is.
+  claim every time: Time {
+    every weekday: Weekday {
+      if is_during(self, time + weekday * day) { is_during(result, time) }
+    }
+  }
+
+  Period { ..self, days: none }
+}
 
 // How often some hours repeat.
 pub table Cycle | length: Size {

@@ -132,6 +132,11 @@ pub fn parse(bytes: [u8], notes: LotNotes) -> Trip {
     }
   }
 
+  // A trip with no day is never planned by hours that depend on the day.
+  claim if succeeds and not result.has_weekday {
+    every place in result.route { place.cycle() is :daily }
+  }
+
   file = json.decode_strict<TripFile>(bytes)
 
   // The truck already has its space at the start, whatever the notes say.
