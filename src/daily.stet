@@ -186,10 +186,6 @@ pub proof fn hours_repeat(hours: [Period], time: Int, other: Int) {
   require time >= 0, other >= 0
   require minute_in(Cycle.of(hours), time) == minute_in(Cycle.of(hours), other)
   claim is_within(hours, time) == is_within(hours, other)
-
-  prove time % day == other % day
-  prove Cycle.of(hours) is :daily or time / day % 7 == other / day % 7
-  prove Cycle.of(hours) is :daily or (time / day + 6) % 7 == (other / day + 6) % 7
 }
 
 // How many days it is from the day of this time to one on which the period starts.
