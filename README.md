@@ -26,21 +26,40 @@ The last dock decides which plan is best, so the new one may serve an earlier do
 
     The new plan starts work at Mill 10:00 later than the old one.
 
-It exits with 0 if there's a plan, 1 if the trip can't be made, 2 for bad input and 3 if output was lost, or 141 if a pipe's reader went away. A route of 1,000 places takes about a second.
+It exits with 0 if there's a plan, 1 if the trip can't be made, 2 for bad input and 3 if output was lost, or 141 if a pipe's reader went away. A route of 1,000 places takes about a second. With days and a weekly limit, 100 places take about a second, and 2,000 about half a minute.
+
+### Over a weekend
+    out/sleep-en-route examples/weekend.json examples/weekend_lots.csv
+
+That prints [examples/weekend_plans.txt](examples/weekend_plans.txt). The driver leaves on Friday with 8 hours left in a week of 70, and the dock lets a truck wait for an hour at most. The old planner drives past the weekly limit, misses Saturday's hours, and stands at the gate until Monday. The new plan spends the weekend on a restart:
+
+    From               For  Doing
+    day 1 Fri 09:45   7:15  driving to Cedar Rest Area
+    day 1 Fri 17:00  53:15  resting at Cedar Rest Area (restart)
+    day 3 Sun 22:15   6:45  driving to Sidney Foods
+    day 4 Mon 05:00   1:00  waiting at Sidney Foods
+    day 4 Mon 06:00   1:30  working at Sidney Foods
+
+    Stop             Arrives          Driving margin                    Margin at the stop
+    Cedar Rest Area  day 1 Fri 17:00  0:45 to the limit between breaks  lot fills in 49:00
+    Sidney Foods     day 4 Mon 05:00  1:15 to the limit between breaks  dock opens in 1:00
+
+The old planner gets each dock's hours with the days left off, and isn't told of the weekly limit. Its stops are then followed through the real week.
 
 ## The input
-Lengths are written `H:MM`, up to 9999:59. Hours such as `18:00-05:00` repeat every day, and include their start but not their end. Give every time on the same clock.
+Lengths are written `H:MM`, up to 9999:59. Hours such as `18:00-05:00` repeat every day unless they begin with days, and include their start but not their end. Give every time on the same clock.
 
 The first file is the trip, like [examples/trip.json](examples/trip.json).
 
 | Field | Meaning |
 |-|-|
-| `start`, `departs` | Where the truck is parked, and the earliest time of day that it can leave |
+| `start`, `departs` | Where the truck is parked, and the earliest time of day that it can leave, as in `09:45` or `Fri 09:45` |
 | `limits.driving` | The most driving between rests |
 | `limits.shift` | How long after coming on duty the driving has to end |
 | `limits.driving_between_breaks` | The most driving without a break or a rest |
 | `limits.break_length`, `limits.rest_length` | The shortest stops that count as a break and as a rest |
-| `used` (optional) | The `shift`, `driving` and `driving_since_break` that are already on the clock. Without it, the driver is rested |
+| `limits.weekly`, `limits.restart_length` (both or neither) | How much time on duty there may be by the end of a drive, and the shortest stop that gives it all back, which is at least `rest_length` |
+| `used` (optional) | The `shift`, `driving` and `driving_since_break` that are already on the clock. With a weekly limit it has to give `weekly` too, at least its `driving`, and a rested driver may give that alone. Without `used`, the driver is rested and the week is untouched |
 | `route` | The places in order, ending at a dock. Each has a `type` (`lot` or `dock`), a `name`, and the `drive` from the place before |
 | a dock's `open`, `work` | A list of the hours in which work can start, and how long it takes |
 | a dock's `max_wait` (optional) | How long a truck may wait for it to open. Without it, a plan may wait at the gate all night |
@@ -51,18 +70,31 @@ Case, spacing and punctuation don't count in a lot's name, so `St Paul I80` is `
 - A note with any other misspelling is ignored without a warning, and a plan may then park at that lot while it's full.
 - Lots whose names match share their notes, even `Mile 12.5` and `Mile 125`.
 
+### Days
+The days are `Mon Tue Wed Thu Fri Sat Sun`, in any case. A period in a dock's `open` or a note's `full` may begin with a day or a range, as in `Sat 08:00-12:00` or `Mon-Fri 06:00-14:00`. A range runs forward, and names the days on which the period starts. So `Sun-Thu 18:00-05:00` covers Friday 04:00, but not Sunday 04:00. Any other form, such as `Friday` or `Mon-Mon`, is bad input.
+
+When `departs` has a day, every printed time has one, and waits and margins look a whole week ahead. When it has none, a note with days counts every day, and a dock with days is bad input.
+
+### The weekly limit
+It can be used with or without days. Driving, working and waiting at a dock use up the week, and time parked at the start or at a lot doesn't. Only driving can break the limit. A restart is one stay of `restart_length` or longer, at the start or at a lot. It gives the whole week back, and is also a rest.
+
+Nothing else gives hours back, not even Monday. **This differs from a rolling count of days,** such as 70 hours in 8 days, in which the oldest day's hours come back each night. So a plan may restart where a rolling count would have let you drive on.
+
 ## What's proved, and what's tested
 The proofs cover every run that finishes. That the program finishes, without a panic and in good time, is only tested. To arrive is to reach the last dock's gate, so nothing is promised about how early any other dock is served.
 
 **Proved, for every trip:**
-- An itinerary is called valid exactly when it keeps the supplied driving, shift, break and rest limits, never pulls into a lot that's listed as full, drives the whole route in order, parks at no dock, and starts each dock's work as soon as that's open and within its longest wait. src/safety.stet states these rules without using the duty clock.
+- An itinerary is called valid exactly when it keeps the supplied driving, shift, break and rest limits, never pulls into a lot that's listed as full, drives the whole route in order, parks at no dock, and starts each dock's work as soon as that's open and within its longest wait. src/safety.stet states these rules without using the duty clock. They include the two below.
+- No drive in a valid itinerary ends with more than the weekly limit on duty since the last restart, counting what was `used` if there has been none.
+- A valid itinerary never starts work at a dock that's shut, or pulls into a lot that's full, on that day at that hour. Reading the days from the files, and printing them, are only tested.
 - The new itinerary is valid. It's checked again on every run, before it's printed.
-- If any choice of stops is valid, there's a new itinerary. No valid choice arrives a minute earlier, or arrives at the same time with fewer stops. That covers every stay in whole minutes, up to a day longer than the longest rest that can be asked for.
+- If any choice of stops is valid, there's a new itinerary. No valid choice arrives a minute earlier, or arrives at the same time with fewer stops. That covers every stay in whole minutes, up to a week longer than the longest rest or restart that can be asked for.
 - If the old itinerary is valid, there's a new one that arrives no later, and starts the last dock's work no later.
 - If both are valid, the docks that are listed as later are exactly those whose work starts later in the new one, each once, in route order and by the right number of minutes. Otherwise none is listed. Printing that list is only tested.
 - No driving margin in a valid itinerary is past a limit. A margin's minutes, the limit that it names and its wording are only tested.
-- Every file of notes on the command line is read. Each lot after the start is taken to be full in just the hours that the notes with a matching name give, from all of those files. Turning a file's text into notes, and deciding which names match, are only tested.
-- The log is in order, and counts every minute exactly once, as what the truck is doing in that minute. Its totals for driving, working, waiting and resting are the itinerary's. The place that an entry names is only tested.
+- Every file of notes on the command line is read. Each lot after the start is taken to be full in just the hours that the notes with a matching name give, from all of those files: on the notes' days if `departs` has a day, and otherwise every day. Turning a file's text into notes, and deciding which names match, are only tested.
+- A trip with no day in `departs` is never planned by hours that have days.
+- The log is in order, and counts every minute exactly once, as what the truck is doing in that minute. Its totals for driving, working, waiting and resting are the itinerary's. The place that an entry names, and marking it as a restart, are only tested.
 - A trip that can be read is planned. One that can't exits with 2, and prints no plan.
 - Once a trip has been planned, the command exits with 3 if writing the report fails. Otherwise it has written all of the report, and exits with 0 if there's a new plan and 1 if there isn't. What the report says is only tested.
 
@@ -70,9 +102,11 @@ The proofs cover every run that finishes. That the program finishes, without a p
 
 | What | How |
 |-|-|
-| The printed logs, margins, totals, arrival lines, faults, verdict and lines on later docks | test/audit.py works out each line from the rules and the new plan's stops. It checks the built program on 600 random trips and on a route of 2,000 places, with the notes spread over three files |
+| The printed logs, margins, totals, arrival lines, faults, verdict and lines on later docks | test/audit.py works out each line from the rules and the new plan's stops. It checks the built program on 1,000 random trips, of which 400 have days or a weekly limit, and on a route of 2,000 places, with the notes spread over three files |
 | The Python planner, and the call to it | The same audit, which finds the old plan's stops by itself, and planners that fail, crash or hang, swapped into the built program |
 | Reading the trip and the notes, and matching names | The same audit, examples of good and bad input, damaged trip files, and names with each of Unicode's punctuation marks, letters, digits and symbols |
+| That a trip with no days and no weekly limit gets the answer that it did before there were any | The examples and the audit that it had then |
+| That 100 places with days and a weekly limit take a few seconds at most | test/long_week.py times and audits six such routes |
 | That an impossible trip names the first place that can't be reached | Examples |
 
-The search is also compared with a model that tries every stay, in case the proved rules were misstated. That uses 1,000 long trips in steps of two hours, and 1,000 short ones in steps of a minute.
+The search is also compared with a model that tries every stay, in case the proved rules were misstated. That uses 1,000 long trips in steps of two hours, and 1,000 short ones in steps of a minute. As many again have days, a weekly limit or both.

@@ -5,6 +5,8 @@ set -eu
 examples=$(dirname "$0")/../examples
 "$PROGRAM" "$examples/trip.json" "$examples/lots.csv" > out
 diff "$examples/plans.txt" out
+"$PROGRAM" "$examples/weekend.json" "$examples/weekend_lots.csv" > out
+diff "$examples/weekend_plans.txt" out
 
 code=0
 "$PROGRAM" missing 2> err || code=$?
