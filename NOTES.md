@@ -1,20 +1,22 @@
 # Notes
 
 ## Open questions about the spec
-None.
+- **May sleeping in arrive later than a valid old itinerary?** The ticket on `sleep_in` moves as much of the wait as possible, but SPEC.md and rule 4 say that arrival is never later than a valid old itinerary's, and the ticket doesn't lift that. So the rule is kept: when the old plan is valid and waits at the last gate too, I sleep in only until I'd arrive with it, which may be not at all, and still stand there for as long as it does. Lifting the rule would delay no work, but the verdict would need words for a later arrival.
 
 ## Rules that must always hold
 1. A plan never has me drive past the limits that I gave, or cut a break, a rest or a restart short.
 2. A plan never has me pull into a lot while it's listed as full, on that day at that hour.
 3. Every minute of the trip is counted once, as driving, working, waiting or resting.
-4. I never arrive at the last dock later than I would by a valid old itinerary.
+4. I never arrive at the last dock later than I would by a valid old itinerary, even if I sleep in.
 5. A plan drives the whole route in order, and starts each dock's work while that dock is open, on that day at that hour.
-6. If there's a way to make the trip within these rules, I get the one that arrives first.
+6. If there's a way to make the trip within these rules, I get the one that arrives first. If I ask to sleep in, I get that one with at most one stay made longer.
 7. A note counts for a lot whenever their names differ only in case, spacing or punctuation. Names that have matched before still match.
 8. When both plans are valid, I'm told of every dock whose work the new one starts later, even by a minute, and of no other.
 9. A valid plan never says that I'm past a limit.
 10. No plan has me drive with more than my weekly limit on duty since my last restart.
 11. A trip with no weekly limit, and no days in it or its notes, gets the answer that it got before there were either, as fast.
+12. Sleeping in never changes when work starts at any dock.
+13. A trip that doesn't ask to sleep in gets the answer that it got before it could, as fast.
 
 ## Other rules that a user would notice
 - A truck that got into a lot before it filled may stay through the full hours. Any truck may drive past a full lot.
@@ -28,7 +30,10 @@ None.
 - When limits tie for a margin or a fault, the first of these is named: driving, shift, between breaks, weekly.
 - One space follows a day or a range of days. A range may run past Sunday, as `Fri-Mon` does. `Mon-Sun` still counts as having days.
 - `day 1` is the day of `departs`, whichever weekday that is.
-- Among plans that arrive first, one with the fewest stops is chosen, and leaving late counts as a stop. A margin may be 0:00.
+- Among plans that arrive first, one with the fewest stops is chosen, and leaving late counts as a stop. A margin may be 0:00. Sleeping in starts from that plan, even if another would let me sleep longer.
+- `sleep_in` moves the wait at the last dock into the last stay of `rest_length` or longer. With no such stay it moves it to the start, unless my shift has begun, which is when `used.shift` is more than 0:00. Nothing moves if there's another dock between that place and the last one.
+- Sleeping in makes the stops after it later too. It takes the longest delay at which each of their lots has room, even if a shorter one would find a lot full. The rest of the wait stays at the gate.
+- `"sleep_in": null` is bad input, like any other value but `true` and `false`.
 - Punctuation in a lot's name is every character that Unicode calls so, and these look-alikes: ʻ, ʼ, ´ and the backtick, the minus sign, and the combining overline and double underline. Names that are all punctuation match each other.
 - Invisible characters and the style of a letter or a digit don't count either, so "⑴" is "1". Accents do. Case follows Unicode's default rules, so the Turkish İ and ı aren't i.
 - Names are printed as the trip gives them. Notes on lots that aren't on the route, and other columns, are ignored.
