@@ -173,8 +173,13 @@ data Driver {
   since_restart: Int,
 }
 
-// For each minute of the week, whether it's in these hours.
-fn timetable(hours: [Period]) -> List<Bool> {
+// For each minute of the week, whether the lot is full or the dock is open.
+fn timetable(place: Place) -> List<Bool> {
+  hours = match place.site {
+    :lot(full) => full
+    :dock(dock) => dock.open
+  }
+
   var is_listed = List.filled(week, false)
   for period in hours {
     days = period.days else Days { first: 0, last: 6 }
@@ -245,24 +250,22 @@ fn ways_to_leave(
   }
 }
 
-// The earliest arrival, and the fewest stops that give it.
-pub fn best(trip: Trip, effort: Effort) -> (Int, Int)? {
-  start = Driver {
+fn driver_at_start(trip: Trip) -> Driver {
+  Driver {
     now: trip.departs,
     shift_began: if trip.duty.shift > 0 { trip.departs - trip.duty.shift } else { none },
     driven: trip.duty.driving,
     driven_since_break: trip.duty.driving_since_break,
     since_restart: trip.duty.weekly,
   }
+}
 
-  var fewest_stops = Map.of_pairs([(start, 0)]), arrivals = List<(Int, Int)>()
+// The earliest arrival, and the fewest stops that give it.
+pub fn best(trip: Trip, effort: Effort) -> (Int, Int)? {
+  var fewest_stops = Map.of_pairs([(driver_at_start(trip), 0)]), arrivals = List<(Int, Int)>()
   for place in trip.route {
     var next = Map<Driver, Int>()
-    is_listed = timetable(match place.site {
-      :lot(full) => full
-      :dock(dock) => dock.open
-    })
-
+    is_listed = timetable(place)
     arrivals.clear()
     for before, stops in fewest_stops {
       var driver = copy before
@@ -279,4 +282,42 @@ pub fn best(trip: Trip, effort: Effort) -> (Int, Int)? {
   }
 
   arrivals.min()
+}
+
+// Drives the trip with these stays, taking each drive and each stay in one step. Returns the
+// arrival and when each dock's work starts, or none if that breaks a rule.
+fn drive_with(trip: Trip, stays: [Int], timetables: [List<Bool>]) -> (Int, List<Int>)? {
+  var driver = driver_at_start(trip), arrived = 0, work_starts = List<Int>()
+  for at, place in trip.route {
+    if not driver.drive(place.drive, trip.limits, max(place.drive, 1)) { return none }
+    arrived = driver.now
+    effort = Effort { tick: max(stays[at], 1), deadline: arrived }
+    ways = ways_to_leave(driver, place, timetables[at], trip.limits, effort)
+    driver = (try ways.get(if stays[at] > 0 { 1 } else { 0 })).0
+    if place.site is :dock(dock) { work_starts.push(driver.now - dock.work) }
+  }
+
+  (arrived, work_starts)
+}
+
+// The stays of a valid plan once the driver has slept in. It drives the trip again for each minute
+// of the last wait, and keeps the longest stay that's valid, delays no work and meets the deadline.
+pub fn slept_in(trip: Trip, stays: [Int], deadline: Int?) -> List<Int> {
+  var bed: Int? = if trip.duty.shift == 0 { 0 } else { none }
+  for at, place in trip.route[..trip.route.size - 1] {
+    if stays[at] >= trip.limits.rest_length { bed = at }
+    if place.site is :dock(_) { bed = none }
+  }
+
+  var longest = copy stays, longer = copy stays
+  at = bed else return longest
+  timetables = trip.route.map(place => timetable(place))
+  (arrival, work_starts) = drive_with(trip, stays, timetables) else panic("the plan is valid")
+  for _ in arrival..=work_starts[work_starts.size - 1] {
+    longer[at] += 1
+    (arrives, starts) = drive_with(trip, longer, timetables) else continue
+    if starts == work_starts and arrives <= (deadline else arrives) { longest = longer }
+  }
+
+  longest
 }
