@@ -1,11 +1,12 @@
 // Runs both planners, and judges what each proposes by the same rules. Neither is trusted.
 import ./clock_proof { keeps_clock }
-import ./daily { Stay }
+import ./daily { Stay, Time }
 import ./itinerary { Fault, Itinerary }
 import ./moves
 import ./old_planner { NoOldPlan }
 import ./safety { is_valid }
 import ./search
+import ./sleep_in
 import ./trip { Trip }
 
 pub type OldPlan =
@@ -21,8 +22,10 @@ pub fn compare(trip: Trip) -> Comparison {
   // The new itinerary keeps every rule.
   claim if result.new_plan is :found(itinerary) { is_valid(trip, itinerary.visits) }
 
-  // If any itinerary keeps them there's a new one, and none that keeps them is better.
-  claim is_best(trip, result.new_plan)
+  // If any itinerary keeps them there's a new one. Unless the driver sleeps in, none is better.
+  claim if not trip.sleep_in or result.new_plan is :unreachable(_) {
+    is_best(trip, result.new_plan)
+  }
 
   // The old one is called valid exactly when it keeps them too.
   claim if result.old_plan is :valid(itinerary) { is_valid(trip, itinerary.visits) }
@@ -38,8 +41,17 @@ pub fn compare(trip: Trip) -> Comparison {
   claim if result.old_plan is :valid(itinerary) { keeps_clock(trip, itinerary.visits) }
 
   old_plan = judge_old_plan(trip)
-  new_plan = find_new_plan(trip)
-  Comparison { old_plan, new_plan: earlier_of(new_plan, old_plan) }
+  var new_plan = earlier_of(find_new_plan(trip), old_plan)
+  if trip.sleep_in and new_plan is :found(earliest) {
+    new_plan = :found(sleep_in.later_plan(trip, earliest, old_plan.deadline()))
+  }
+
+  Comparison { old_plan, new_plan }
+}
+
+// The new plan never arrives later than a valid old one, even if the driver would rather sleep in.
+fn OldPlan.deadline(self) -> Time? {
+  if self is :valid(itinerary) { itinerary.arrival() } else { none }
 }
 
 // `keeps_clock` holds for any itinerary that `Itinerary.follow` lays out, whatever its rests.

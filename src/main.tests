@@ -915,3 +915,468 @@ test "a weekend at a lot is a restart" with scenarios {
     expect run_command("trip notes") == CommandResult { stdout }
   })
 }
+
+const sleep_in = `, "sleep_in": true`
+
+test "a driver who sleeps in reaches the dock as it opens" with scenarios {
+  with_tool(() => {
+    route = [
+      lot_json("Cedar", "7:15"),
+      lot_json("Big Oak", "3:15"),
+      dock_json("Sidney", "3:30", "13:00-17:00", "1:30"),
+    ]
+
+    write_file("trip", trip_json("09:45", route, more: sleep_in))
+    write_file("notes", "lot,full\nCedar,18:00-05:00\nBig Oak,18:30-05:00\n")
+    stdout = """
+      OLD PLAN
+      NOT VALID: it parks at Big Oak when that's listed as full.
+      Arrives at Sidney on day 2 10:15. Work starts on day 2 13:00.
+
+      From           For  Doing
+      day 1 09:45   7:15  driving to Cedar
+      day 1 17:00   0:30  resting at Cedar
+      day 1 17:30   3:15  driving to Big Oak
+      day 1 20:45  10:00  resting at Big Oak
+      day 2 06:45   3:30  driving to Sidney
+      day 2 10:15   2:45  waiting at Sidney
+      day 2 13:00   1:30  working at Sidney
+
+      Stop     Arrives      Driving margin                    Margin at the stop
+      Cedar    day 1 17:00  0:45 to the limit between breaks  lot fills in 1:00
+      Big Oak  day 1 20:45  0:30 to the driving limit         lot is FULL
+      Sidney   day 2 10:15  4:30 to the limit between breaks  dock opens in 2:45
+
+      In all: 14:00 driving + 1:30 working + 2:45 waiting + 10:30 resting = 28:45
+
+      NEW PLAN
+      Arrives at Sidney on day 2 13:00. Work starts on day 2 13:00.
+
+      From           For  Doing
+      day 1 09:45   7:15  driving to Cedar
+      day 1 17:00  13:15  resting at Cedar
+      day 2 06:15   6:45  driving to Sidney
+      day 2 13:00   1:30  working at Sidney
+
+      Stop    Arrives      Driving margin                    Margin at the stop
+      Cedar   day 1 17:00  0:45 to the limit between breaks  lot fills in 1:00
+      Sidney  day 2 13:00  1:15 to the limit between breaks  dock closes in 4:00
+
+      In all: 14:00 driving + 1:30 working + 0:00 waiting + 13:15 resting = 28:45
+
+      Only the new plan is valid.
+
+      """
+
+    expect run_command("trip notes") == CommandResult { stdout }
+  })
+}
+
+test "a rest that grows over the weekend is a restart" with scenarios {
+  with_tool(() => {
+    route = [
+      lot_json("Cedar", "7:15"),
+      lot_json("Big Oak", "3:15"),
+      dock_json("Sidney", "3:30", "Mon-Fri 06:00-10:00", "1:30"),
+    ]
+
+    used = `, "used": {"weekly": "40:00"}`
+    write_file("trip", trip_json("Fri 09:45", route, more: sleep_in + used, weekly: "70:00"))
+    write_file("notes", "lot,full\nCedar,Sun-Thu 18:00-05:00\nBig Oak,18:30-05:00\n")
+    stdout = """
+      OLD PLAN
+      NOT VALID: it parks at Big Oak when that's listed as full.
+      Arrives at Sidney on day 2 Sat 10:15. Work starts on day 4 Mon 06:00.
+
+      From               For  Doing
+      day 1 Fri 09:45   7:15  driving to Cedar
+      day 1 Fri 17:00   0:30  resting at Cedar
+      day 1 Fri 17:30   3:15  driving to Big Oak
+      day 1 Fri 20:45  10:00  resting at Big Oak
+      day 2 Sat 06:45   3:30  driving to Sidney
+      day 2 Sat 10:15  43:45  waiting at Sidney
+      day 4 Mon 06:00   1:30  working at Sidney
+
+      Stop     Arrives          Driving margin                    Margin at the stop
+      Cedar    day 1 Fri 17:00  0:45 to the limit between breaks  lot fills in 49:00
+      Big Oak  day 1 Fri 20:45  0:30 to the driving limit         lot is FULL
+      Sidney   day 2 Sat 10:15  4:30 to the limit between breaks  dock opens in 43:45
+
+      In all: 14:00 driving + 1:30 working + 43:45 waiting + 10:30 resting = 69:45
+
+      NEW PLAN
+      Arrives at Sidney on day 4 Mon 06:00. Work starts on day 4 Mon 06:00.
+
+      From               For  Doing
+      day 1 Fri 09:45   7:15  driving to Cedar
+      day 1 Fri 17:00  54:15  resting at Cedar (restart)
+      day 3 Sun 23:15   6:45  driving to Sidney
+      day 4 Mon 06:00   1:30  working at Sidney
+
+      Stop    Arrives          Driving margin                    Margin at the stop
+      Cedar   day 1 Fri 17:00  0:45 to the limit between breaks  lot fills in 49:00
+      Sidney  day 4 Mon 06:00  1:15 to the limit between breaks  dock closes in 4:00
+
+      In all: 14:00 driving + 1:30 working + 0:00 waiting + 54:15 resting = 69:45
+
+      Only the new plan is valid.
+
+      """
+
+    expect run_command("trip notes") == CommandResult { stdout }
+  })
+}
+
+test "only the last full rest grows, and the break after it keeps its length" with scenarios {
+  with_tool(() => {
+    route = [
+      lot_json("Cedar", "7:15"),
+      lot_json("Big Oak", "3:15"),
+      lot_json("Elm", "4:45"),
+      lot_json("Pine", "6:00"),
+      dock_json("Sidney", "4:00", "12:00-16:00", "1:30"),
+    ]
+
+    write_file("trip", trip_json("09:45", route, more: sleep_in))
+    write_file("notes", "lot,full\nCedar,18:00-05:00\nBig Oak,18:30-09:00\n")
+    stdout = """
+      OLD PLAN
+      NOT VALID: it parks at Big Oak when that's listed as full.
+      Arrives at Sidney on day 3 08:00. Work starts on day 3 12:00.
+
+      From           For  Doing
+      day 1 09:45   7:15  driving to Cedar
+      day 1 17:00   0:30  resting at Cedar
+      day 1 17:30   3:15  driving to Big Oak
+      day 1 20:45  10:00  resting at Big Oak
+      day 2 06:45   4:45  driving to Elm
+      day 2 11:30   0:30  resting at Elm
+      day 2 12:00   6:00  driving to Pine
+      day 2 18:00  10:00  resting at Pine
+      day 3 04:00   4:00  driving to Sidney
+      day 3 08:00   4:00  waiting at Sidney
+      day 3 12:00   1:30  working at Sidney
+
+      Stop     Arrives      Driving margin                    Margin at the stop
+      Cedar    day 1 17:00  0:45 to the limit between breaks  lot fills in 1:00
+      Big Oak  day 1 20:45  0:30 to the driving limit         lot is FULL
+      Elm      day 2 11:30  3:15 to the limit between breaks  no notes on this lot
+      Pine     day 2 18:00  0:15 to the driving limit         no notes on this lot
+      Sidney   day 3 08:00  4:00 to the limit between breaks  dock opens in 4:00
+
+      In all: 25:15 driving + 1:30 working + 4:00 waiting + 21:00 resting = 51:45
+
+      NEW PLAN
+      Arrives at Sidney on day 3 12:00. Work starts on day 3 12:00.
+
+      From           For  Doing
+      day 1 09:45   7:15  driving to Cedar
+      day 1 17:00  10:00  resting at Cedar
+      day 2 03:00   8:00  driving to Elm
+      day 2 11:00  14:30  resting at Elm
+      day 3 01:30   6:00  driving to Pine
+      day 3 07:30   0:30  resting at Pine
+      day 3 08:00   4:00  driving to Sidney
+      day 3 12:00   1:30  working at Sidney
+
+      Stop    Arrives      Driving margin                    Margin at the stop
+      Cedar   day 1 17:00  0:45 to the limit between breaks  lot fills in 1:00
+      Elm     day 2 11:00  0:00 to the limit between breaks  no notes on this lot
+      Pine    day 3 07:30  2:00 to the limit between breaks  no notes on this lot
+      Sidney  day 3 12:00  1:00 to the driving limit         dock closes in 4:00
+
+      In all: 25:15 driving + 1:30 working + 0:00 waiting + 25:00 resting = 51:45
+
+      Only the new plan is valid.
+
+      """
+
+    expect run_command("trip notes") == CommandResult { stdout }
+  })
+}
+
+test "with no full rest, a rested driver leaves later" with scenarios {
+  with_tool(() => {
+    route = [
+      lot_json("Cedar", "5:00"),
+      lot_json("Big Oak", "3:00"),
+      dock_json("Sidney", "2:00", "06:00-12:00", "1:00"),
+    ]
+
+    write_file("trip", trip_json("12:00", route, more: sleep_in))
+    write_file("notes", "lot,full\nBig Oak,18:30-05:00\n")
+    stdout = """
+      OLD PLAN
+      NOT VALID: it parks at Big Oak when that's listed as full.
+      Arrives at Sidney on day 1 22:30. Work starts on day 2 06:00.
+
+      From          For  Doing
+      day 1 12:00  8:00  driving to Big Oak
+      day 1 20:00  0:30  resting at Big Oak
+      day 1 20:30  2:00  driving to Sidney
+      day 1 22:30  7:30  waiting at Sidney
+      day 2 06:00  1:00  working at Sidney
+
+      Stop     Arrives      Driving margin                    Margin at the stop
+      Big Oak  day 1 20:00  0:00 to the limit between breaks  lot is FULL
+      Sidney   day 1 22:30  1:00 to the driving limit         dock opens in 7:30
+
+      In all: 10:00 driving + 1:00 working + 7:30 waiting + 0:30 resting = 19:00
+
+      NEW PLAN
+      Arrives at Sidney on day 2 06:00. Work starts on day 2 06:00.
+
+      From          For  Doing
+      day 1 12:00  7:30  resting at Yard
+      day 1 19:30  5:00  driving to Cedar
+      day 2 00:30  0:30  resting at Cedar
+      day 2 01:00  5:00  driving to Sidney
+      day 2 06:00  1:00  working at Sidney
+
+      Stop    Arrives      Driving margin                    Margin at the stop
+      Cedar   day 2 00:30  3:00 to the limit between breaks  no notes on this lot
+      Sidney  day 2 06:00  1:00 to the driving limit         dock closes in 6:00
+
+      In all: 10:00 driving + 1:00 working + 0:00 waiting + 8:00 resting = 19:00
+
+      Only the new plan is valid.
+
+      """
+
+    expect run_command("trip notes") == CommandResult { stdout }
+  })
+}
+
+test "with no full rest, a driver whose shift has begun doesn't sleep in" with scenarios {
+  with_tool(() => {
+    route = [
+      lot_json("Cedar", "5:00"),
+      lot_json("Big Oak", "3:00"),
+      dock_json("Sidney", "2:00", "23:30-06:00", "1:00"),
+    ]
+
+    used = `, "used": {"shift": "1:00", "driving": "0:00", "driving_since_break": "0:00"}`
+    write_file("trip", trip_json("12:00", route, more: sleep_in + used))
+    write_file("notes", "lot,full\nBig Oak,18:30-05:00\n")
+    stdout = """
+      OLD PLAN
+      NOT VALID: it parks at Big Oak when that's listed as full.
+      Arrives at Sidney on day 1 22:30. Work starts on day 1 23:30.
+
+      From          For  Doing
+      day 1 12:00  8:00  driving to Big Oak
+      day 1 20:00  0:30  resting at Big Oak
+      day 1 20:30  2:00  driving to Sidney
+      day 1 22:30  1:00  waiting at Sidney
+      day 1 23:30  1:00  working at Sidney
+
+      Stop     Arrives      Driving margin                    Margin at the stop
+      Big Oak  day 1 20:00  0:00 to the limit between breaks  lot is FULL
+      Sidney   day 1 22:30  1:00 to the driving limit         dock opens in 1:00
+
+      In all: 10:00 driving + 1:00 working + 1:00 waiting + 0:30 resting = 12:30
+
+      NEW PLAN
+      Arrives at Sidney on day 1 22:30. Work starts on day 1 23:30.
+
+      From          For  Doing
+      day 1 12:00  5:00  driving to Cedar
+      day 1 17:00  0:30  resting at Cedar
+      day 1 17:30  5:00  driving to Sidney
+      day 1 22:30  1:00  waiting at Sidney
+      day 1 23:30  1:00  working at Sidney
+
+      Stop    Arrives      Driving margin                    Margin at the stop
+      Cedar   day 1 17:00  3:00 to the limit between breaks  no notes on this lot
+      Sidney  day 1 22:30  1:00 to the driving limit         dock opens in 1:00
+
+      In all: 10:00 driving + 1:00 working + 1:00 waiting + 0:30 resting = 12:30
+
+      Only the new plan is valid.
+
+      """
+
+    expect run_command("trip notes") == CommandResult { stdout }
+  })
+}
+
+test "a dock between the rest and the last dock leaves the plan as it is" with scenarios {
+  with_tool(() => {
+    route = [
+      lot_json("Cedar", "7:15"),
+      lot_json("Big Oak", "3:15"),
+      dock_json("Mill", "1:30", "06:00-18:00", "1:00"),
+      dock_json("Sidney", "2:00", "13:00-17:00", "1:30"),
+    ]
+
+    write_file("trip", trip_json("09:45", route, more: sleep_in))
+    write_file("notes", "lot,full\nCedar,18:00-05:00\nBig Oak,18:30-05:00\n")
+    stdout = """
+      OLD PLAN
+      NOT VALID: it parks at Big Oak when that's listed as full.
+      Arrives at Sidney on day 2 11:15. Work starts on day 2 13:00.
+
+      From           For  Doing
+      day 1 09:45   7:15  driving to Cedar
+      day 1 17:00   0:30  resting at Cedar
+      day 1 17:30   3:15  driving to Big Oak
+      day 1 20:45  10:00  resting at Big Oak
+      day 2 06:45   1:30  driving to Mill
+      day 2 08:15   1:00  working at Mill
+      day 2 09:15   2:00  driving to Sidney
+      day 2 11:15   1:45  waiting at Sidney
+      day 2 13:00   1:30  working at Sidney
+
+      Stop     Arrives      Driving margin                    Margin at the stop
+      Cedar    day 1 17:00  0:45 to the limit between breaks  lot fills in 1:00
+      Big Oak  day 1 20:45  0:30 to the driving limit         lot is FULL
+      Mill     day 2 08:15  6:30 to the limit between breaks  dock closes in 9:45
+      Sidney   day 2 11:15  4:30 to the limit between breaks  dock opens in 1:45
+
+      In all: 14:00 driving + 2:30 working + 1:45 waiting + 10:30 resting = 28:45
+
+      NEW PLAN
+      Arrives at Sidney on day 2 10:45. Work starts on day 2 13:00.
+
+      From           For  Doing
+      day 1 09:45   7:15  driving to Cedar
+      day 1 17:00  10:00  resting at Cedar
+      day 2 03:00   4:45  driving to Mill
+      day 2 07:45   1:00  working at Mill
+      day 2 08:45   2:00  driving to Sidney
+      day 2 10:45   2:15  waiting at Sidney
+      day 2 13:00   1:30  working at Sidney
+
+      Stop    Arrives      Driving margin                    Margin at the stop
+      Cedar   day 1 17:00  0:45 to the limit between breaks  lot fills in 1:00
+      Mill    day 2 07:45  3:15 to the limit between breaks  dock closes in 10:15
+      Sidney  day 2 10:45  1:15 to the limit between breaks  dock opens in 2:15
+
+      In all: 14:00 driving + 2:30 working + 2:15 waiting + 10:00 resting = 28:45
+
+      Only the new plan is valid.
+
+      """
+
+    expect run_command("trip notes") == CommandResult { stdout }
+  })
+}
+
+test "the verdict gives the arrival after sleeping in" with scenarios {
+  with_tool(() => {
+    route = [
+      lot_json("Cedar", "7:15"),
+      lot_json("Big Oak", "3:15"),
+      dock_json("Sidney", "3:30", "10:05-17:00", "1:30"),
+    ]
+
+    write_file("trip", trip_json("09:45", route, more: sleep_in))
+    stdout = """
+      OLD PLAN
+      Arrives at Sidney on day 2 10:15. Work starts on day 2 10:15.
+
+      From           For  Doing
+      day 1 09:45   7:15  driving to Cedar
+      day 1 17:00   0:30  resting at Cedar
+      day 1 17:30   3:15  driving to Big Oak
+      day 1 20:45  10:00  resting at Big Oak
+      day 2 06:45   3:30  driving to Sidney
+      day 2 10:15   1:30  working at Sidney
+
+      Stop     Arrives      Driving margin                    Margin at the stop
+      Cedar    day 1 17:00  0:45 to the limit between breaks  no notes on this lot
+      Big Oak  day 1 20:45  0:30 to the driving limit         no notes on this lot
+      Sidney   day 2 10:15  4:30 to the limit between breaks  dock closes in 6:45
+
+      In all: 14:00 driving + 1:30 working + 0:00 waiting + 10:30 resting = 26:00
+
+      NEW PLAN
+      Arrives at Sidney on day 2 10:05. Work starts on day 2 10:05.
+
+      From           For  Doing
+      day 1 09:45   7:15  driving to Cedar
+      day 1 17:00  10:20  resting at Cedar
+      day 2 03:20   6:45  driving to Sidney
+      day 2 10:05   1:30  working at Sidney
+
+      Stop    Arrives      Driving margin                    Margin at the stop
+      Cedar   day 1 17:00  0:45 to the limit between breaks  no notes on this lot
+      Sidney  day 2 10:05  1:15 to the limit between breaks  dock closes in 6:55
+
+      In all: 14:00 driving + 1:30 working + 0:00 waiting + 10:20 resting = 25:50
+
+      Both plans are valid. The new one arrives 0:10 earlier.
+
+      """
+
+    expect run_command("trip") == CommandResult { stdout }
+  })
+}
+
+fn write_trip_to_sidney(more: Str) {
+  route = [
+    lot_json("Cedar", "7:15"),
+    lot_json("Big Oak", "3:15"),
+    dock_json("Sidney", "3:30", "13:00-17:00", "1:30"),
+  ]
+
+  write_file("trip", trip_json("09:45", route, more: more))
+}
+
+test "sleep_in has to be true or false" with scenarios {
+  with_tool(() => {
+    value = each(`"yes"`, `"true"`, "1", "0", "null")
+    write_trip_to_sidney(`, "sleep_in": ` + value)
+    reason = if value == "null" { "is null" } else { "must be true or false" }
+    stderr = "sleep-en-route: trip: \"sleep_in\": {reason}\n"
+    expect run_command("trip") == CommandResult { exit_code: 2, stderr }
+  })
+}
+
+test "a sleep_in of false is the same as none" with scenarios {
+  with_tool(() => {
+    write_trip_to_sidney("")
+    without = run_command("trip")
+    expect without.stdout.ends_with("The new one arrives 0:30 earlier.\n")
+    write_trip_to_sidney(`, "sleep_in": false`)
+    expect run_command("trip") == without
+  })
+}
+
+test "a driver who sleeps in still arrives no later than by a valid old plan" with scenarios {
+  with_tool(() => {
+    write_trip_to_sidney(sleep_in)
+    new_plan = """
+      NEW PLAN
+      Arrives at Sidney on day 2 10:15. Work starts on day 2 13:00.
+
+      From           For  Doing
+      day 1 09:45   7:15  driving to Cedar
+      day 1 17:00  10:30  resting at Cedar
+      day 2 03:30   6:45  driving to Sidney
+      day 2 10:15   2:45  waiting at Sidney
+      day 2 13:00   1:30  working at Sidney
+
+      Stop    Arrives      Driving margin                    Margin at the stop
+      Cedar   day 1 17:00  0:45 to the limit between breaks  no notes on this lot
+      Sidney  day 2 10:15  1:15 to the limit between breaks  dock opens in 2:45
+
+      In all: 14:00 driving + 1:30 working + 2:45 waiting + 10:30 resting = 28:45
+
+      Both plans are valid, and arrive at the same time.
+
+      """
+
+    expect run_command("trip").stdout.ends_with(new_plan)
+  })
+}
+
+test "an impossible trip is refused in the same way if the driver would sleep in" with scenarios {
+  with_tool(() => {
+    route = [dock_json("Sidney", "8:01", "13:00-17:00", "1:30")]
+    write_file("far", trip_json("09:45", route))
+    write_file("sleepy", trip_json("09:45", route, more: sleep_in))
+    refusal = run_command("far")
+    expect refusal.exit_code == 1 and run_command("sleepy") == refusal
+  })
+}

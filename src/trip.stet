@@ -26,6 +26,7 @@ pub fn Place.cycle(self) -> Cycle {
 pub data Trip {
   departs: MinuteOfWeek,
   has_weekday: Bool = false,  // whether the driver said which day that is
+  sleep_in: Bool = false,     // whether to spend the wait at the last dock parked instead
   limits: Limits,
   duty: Duty,
   route: List<Place>,

@@ -14,6 +14,7 @@ type Route = List<PlaceEntry>
 data TripFile {
   start: Name,
   departs: TimeOfDay,
+  sleep_in: Bool = false,
   limits: LimitsEntry,
   used: UsedEntry?,
   route: Route,
@@ -146,6 +147,7 @@ pub fn parse(bytes: [u8], notes: LotNotes) -> Trip {
   Trip {
     departs: file.departs.minute_of_week(),
     has_weekday,
+    sleep_in: file.sleep_in,
     limits,
     duty: file.used.map(used => used.duty(limits)) else Duty {},
     route: [start] + file.route.map(entry => entry.place(notes, has_weekday)),
