@@ -3,8 +3,12 @@
 Only the new plan's stops are taken from the output. The old plan's stops, and both plans' times,
 faults, margins and totals, are worked out here from the rules. All times are in minutes, from
 the start of a Monday.
+
+If the driver sleeps in, the stops are taken from a run that doesn't ask for that, and the longer
+stay is worked out here too.
 """
 import json
+import math
 import os
 import re
 import subprocess
@@ -109,6 +113,7 @@ class Trip:
     limits: Limits
     route: list  # The first place is the start.
     has_weekday: bool = False
+    sleep_in: bool = False
 
     def moment(self, now):
         weekday = f" {WEEKDAYS[now // DAY % 7]}" if self.has_weekday else ""
@@ -146,6 +151,8 @@ def trip_json(trip):
         "limits": {name: length(minutes) for name, minutes in limits if minutes is not None},
         "route": list(map(entry, trip.route[1:])),
     }
+    if trip.sleep_in:
+        fields["sleep_in"] = True
     if driver.shift_began is not None:
         fields["used"] = {
             "shift": length(driver.now - driver.shift_began),
@@ -289,11 +296,38 @@ def delay_rows(trip, old, new):
     ]
 
 
+def new_stops_in(printed):
+    new_part = printed.split("NEW PLAN\n")[1]
+    stays = re.findall(r"(\d+):(\d\d)  resting at (.+?)(?: \(restart\))?\n", new_part)
+    return {name: int(hours) * 60 + int(minutes) for hours, minutes, name in stays}
+
+
+def slept_in(trip, stops, deadline):
+    """Returns the stops with as much of the last wait slept through as the rules allow."""
+    bed = trip.route[0].name if trip.driver.shift_began is None else None
+    for place in trip.route[:-1]:
+        if place.is_dock:
+            bed = None
+        elif stops.get(place.name, 0) >= trip.limits.rest_length:
+            bed = place.name
+    if bed is None:
+        return stops
+
+    starts, arrival = work_starts(trip, stops), follow(trip, stops)[1]
+    for extra in range(min(starts[-1][1], deadline) - arrival, 0, -1):
+        longer = {**stops, bed: stops.get(bed, 0) + extra}
+        if follow(trip, longer)[2]:
+            assert work_starts(trip, longer) == starts, "sleeping in moves a dock's work"
+            return longer
+    return stops
+
+
 def audit(trip, rng):
     """Fails unless all of the output is right, and returns it."""
     result = run(trip, rng)
     printed = result.stdout
     assert result.stderr == "", result.stderr
+    earliest = run(replace(trip, sleep_in=False), rng).stdout if trip.sleep_in else printed
     if not trip.has_weekday:
         trip = trip.without_days()
 
@@ -304,12 +338,13 @@ def audit(trip, rng):
 
     new_part, delays = printed.split("NEW PLAN\n")[1], []
     no_way = r"None: no choice of stops gets to .+ within the limits and the hours\."
-    if refusal := re.match(no_way, new_part):
+    if refusal := re.match(no_way, earliest.split("NEW PLAN\n")[1]):
         assert not is_old_valid, "the old plan shows that there's a way"
         new_rows, verdict = [[refusal[0]]], "There's no valid itinerary for this trip."
     else:
-        stays = re.findall(r"(\d+):(\d\d)  resting at (.+?)(?: \(restart\))?\n", new_part)
-        new_stops = {name: int(hours) * 60 + int(minutes) for hours, minutes, name in stays}
+        new_stops = new_stops_in(earliest)
+        if trip.sleep_in:
+            new_stops = slept_in(trip, new_stops, old_arrival if is_old_valid else math.inf)
         new_rows, arrival, is_valid = follow(trip, new_stops)
         assert is_valid, new_rows[0]
         if is_old_valid:

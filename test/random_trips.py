@@ -86,17 +86,24 @@ def by_the_week(rng, hour):
     return replace(trip, has_weekday=has_weekday)
 
 
+def audit_all(kinds, phrases):
+    """Audits a trip of each kind, and fails unless several of them print each phrase."""
+    printed = ""
+    for seed, (make_trip, hour) in enumerate(kinds):
+        rng = random.Random(seed)
+        try:
+            printed += audit(make_trip(rng, hour), rng)
+        except Exception as error:
+            error.add_note(f"The seed was {seed}.")
+            raise
+
+    for phrase in phrases:
+        assert printed.count(phrase) >= 3, f"too few trips print {phrase!r}"
+
+
 kinds = [(random_trip, 60)] * 300 + [(random_trip, 4)] * 100
 kinds += [(random_round, 60)] * 100 + [(random_round, 4)] * 100
 kinds += [(by_the_week, 60)] * 300 + [(by_the_week, 4)] * 100
-printed = ""
-for seed, (make_trip, hour) in enumerate(kinds):
-    rng = random.Random(seed)
-    try:
-        printed += audit(make_trip(rng, hour), rng)
-    except Exception as error:
-        error.add_note(f"The seed was {seed}.")
-        raise
 
 # The trips have to lead to each kind of margin, fault and verdict.
 phrases = [
@@ -128,5 +135,6 @@ phrases = [
     " 0:01 later than the old one",
     "later than the old one.\nThe new plan starts work",
 ]
-for phrase in phrases:
-    assert printed.count(phrase) >= 3, f"too few trips print {phrase!r}"
+
+if __name__ == "__main__":
+    audit_all(kinds, phrases)
