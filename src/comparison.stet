@@ -27,6 +27,15 @@ pub fn compare(trip: Trip) -> Comparison {
     is_best(trip, result.new_plan)
   }
 
+  // A driver who sleeps in starts from the plan that's given to one who doesn't, and reaches the
+  // last gate as late as the rules allow. No dock's work moves.
+  claim if trip.sleep_in and result.new_plan is :found(ours) {
+    find_new_plan(trip) is :found(earliest)
+      and sleep_in.is_latest(trip, earliest.visits, ours.visits, result.old_plan.deadline())
+  } else {
+    result.new_plan == find_new_plan(trip)
+  }
+
   // The old one is called valid exactly when it keeps them too.
   claim if result.old_plan is :valid(itinerary) { is_valid(trip, itinerary.visits) }
   claim if result.old_plan is :faulty(itinerary, _, _) { not is_valid(trip, itinerary.visits) }
@@ -51,6 +60,11 @@ pub fn compare(trip: Trip) -> Comparison {
 
 // The new plan never arrives later than a valid old one, even if the driver would rather sleep in.
 fn OldPlan.deadline(self) -> Time? {
+  claim match self {
+    :valid(theirs) => result == safety.arrives(theirs.visits[theirs.visits.size - 1])
+    else => result is none
+  }
+
   if self is :valid(itinerary) { itinerary.arrival() } else { none }
 }
 

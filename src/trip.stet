@@ -30,7 +30,10 @@ pub data Trip {
   limits: Limits,
   duty: Duty,
   route: List<Place>,
-} where route.size >= 2, route[route.size - 1].site is :dock(_)
+}
+  where route.size >= 2,
+    route[route.size - 1].site is :dock(_),
+    route[0].drive == 0 and route[0].site is :lot(full) and full.is_empty()
 
 // How often all of the hours on the route repeat.
 pub fn Trip.cycle(self) -> Cycle {
