@@ -72,9 +72,6 @@ proof fn same_until(trip: Trip, plan: [Visit], later: [Visit], end: Int) {
   }
 
   if end > 0 { same_until(trip, plan, later, end - 1) }
-  prove later[end].from == plan[end].from
-  prove safety.serves(trip.route[end], plan[end]) and safety.serves(trip.route[end], later[end])
-  prove later[end].waiting == plan[end].waiting
 }
 
 spec fn grows_only_at(trip: Trip, plan: [Visit], later: [Visit], at: Int) -> Bool {
@@ -106,8 +103,6 @@ proof fn put_off_until(trip: Trip, plan: [Visit], later: [Visit], at: Int, end: 
   } else {
     put_off_until(trip, plan, later, at, end - 1)
   }
-
-  prove is_put_off(plan[end], later[end], later[at].resting - plan[at].resting)
 }
 
 // A longer stay that's within the last wait moves no work, and only a full lot can make it invalid.
@@ -123,6 +118,8 @@ proof fn only_lots_matter(trip: Trip, plan: [Visit], later: [Visit], at: Int) {
   last = plan.size - 1
   same_until(trip, plan, later, at)
   put_off_until(trip, plan, later, at, last)
+
+  // Each itinerary is valid if each of its visits keeps the clock's limits and stops lawfully.
   clock_proof.clock_decides(trip, plan)
   clock_proof.clock_decides(trip, later)
   prove if extra <= plan[last].waiting { later[last].waiting == plan[last].waiting - extra }
@@ -130,11 +127,6 @@ proof fn only_lots_matter(trip: Trip, plan: [Visit], later: [Visit], at: Int) {
   prove every ahead in 0..last {
     if has_room(trip, plan, at, extra) { safety.stops_lawfully(trip.route[ahead], later[ahead]) }
   } by {
-    prove safety.stops_lawfully(trip.route[ahead], plan[ahead])
-    if ahead <= at {
-      prove arrives(later[ahead]) == arrives(plan[ahead])
-    } else {
-      prove arrives(later[ahead]) == arrives(plan[ahead]) + extra
-    }
+    if ahead > at { prove arrives(later[ahead]) == arrives(plan[ahead]) + extra }
   }
 }
