@@ -26,7 +26,7 @@ The last dock decides which plan is best, so the new one may serve an earlier do
 
     The new plan starts work at Mill 10:00 later than the old one.
 
-It exits with 0 if there's a plan, 1 if the trip can't be made, 2 for bad input and 3 if output was lost, or 141 if a pipe's reader went away. A route of 1,000 places takes about a second. With days and a weekly limit, 100 places take about a second, and 2,000 about half a minute.
+It exits with 0 if there's a plan, 1 if the trip can't be made, 2 for bad input and 3 if output was lost, or 141 if a pipe's reader went away. A route of 1,000 places takes about a second. With days and a weekly limit, 100 places take about a second, and 2,000 from half a minute to over five minutes.
 
 ### Over a weekend
     out/sleep-en-route examples/weekend.json examples/weekend_lots.csv
@@ -54,6 +54,7 @@ The first file is the trip, like [examples/trip.json](examples/trip.json).
 | Field | Meaning |
 |-|-|
 | `start`, `departs` | Where the truck is parked, and the earliest time of day that it can leave, as in `09:45` or `Fri 09:45` |
+| `sleep_in` (optional) | `true` to spend the wait at the last dock where the truck is already parked, as [Sleeping in](#sleeping-in) says. `false` is the same as leaving it out |
 | `limits.driving` | The most driving between rests |
 | `limits.shift` | How long after coming on duty the driving has to end |
 | `limits.driving_between_breaks` | The most driving without a break or a rest |
@@ -80,6 +81,14 @@ It can be used with or without days. Driving, working and waiting at a dock use 
 
 Nothing else gives hours back, not even Monday. **This differs from a rolling count of days,** such as 70 hours in 8 days, in which the oldest day's hours come back each night. So a plan may restart where a rolling count would have let you drive on.
 
+### Sleeping in
+With `"sleep_in": true`, the new plan is found as usual. Then as much as possible of its wait at the last dock moves into its last full rest, which is its last stay of `rest_length` or longer. With no full rest, a driver whose shift hasn't begun leaves the start later instead. Every other stop keeps its place and its length, and work starts at every dock when it would have. A stay that grows to `restart_length` is a restart.
+
+Some or all of the wait stays at the gate in these cases:
+- There's no full rest and the shift has begun, or there's another dock between the place to sleep and the last dock. The plan then stays as it is.
+- A later stop would find its lot full. The plan takes the longest delay at which every such lot has room.
+- **The old plan is valid, and waits at the gate too.** The new plan never arrives later than a valid old one, so the driver sleeps in only until the two would arrive together.
+
 ## What's proved, and what's tested
 The proofs cover every run that finishes. That the program finishes, without a panic and in good time, is only tested. To arrive is to reach the last dock's gate, so nothing is promised about how early any other dock is served.
 
@@ -88,8 +97,9 @@ The proofs cover every run that finishes. That the program finishes, without a p
 - No drive in a valid itinerary ends with more than the weekly limit on duty since the last restart, counting what was `used` if there has been none.
 - A valid itinerary never starts work at a dock that's shut, or pulls into a lot that's full, on that day at that hour. Reading the days from the files, and printing them, are only tested.
 - The new itinerary is valid. It's checked again on every run, before it's printed.
-- If any choice of stops is valid, there's a new itinerary. No valid choice arrives a minute earlier, or arrives at the same time with fewer stops. That covers every stay in whole minutes, up to a week longer than the longest rest or restart that can be asked for.
-- If the old itinerary is valid, there's a new one that arrives no later, and starts the last dock's work no later.
+- If any choice of stops is valid, there's a new itinerary. Without `sleep_in`, no valid choice arrives a minute earlier, or arrives at the same time with fewer stops. That covers every stay in whole minutes, up to a week longer than the longest rest or restart that can be asked for.
+- With `sleep_in`, the new itinerary has the stays of that earliest one, except that the stay described under [Sleeping in](#sleeping-in) may be longer. Work starts at every dock in the same minute as in the earliest one. Of the valid itineraries like that, in the same range of stays, it arrives last, leaving out any that arrive after a valid old one. Reading `sleep_in` from the file is only tested.
+- If the old itinerary is valid, there's a new one that arrives no later, and starts the last dock's work no later, with or without `sleep_in`.
 - If both are valid, the docks that are listed as later are exactly those whose work starts later in the new one, each once, in route order and by the right number of minutes. Otherwise none is listed. Printing that list is only tested.
 - No driving margin in a valid itinerary is past a limit. A margin's minutes, the limit that it names and its wording are only tested.
 - Every file of notes on the command line is read. Each lot after the start is taken to be full in just the hours that the notes with a matching name give, from all of those files: on the notes' days if `departs` has a day, and otherwise every day. Turning a file's text into notes, and deciding which names match, are only tested.
@@ -102,11 +112,12 @@ The proofs cover every run that finishes. That the program finishes, without a p
 
 | What | How |
 |-|-|
-| The printed logs, margins, totals, arrival lines, faults, verdict and lines on later docks | test/audit.py works out each line from the rules and the new plan's stops. It checks the built program on 1,000 random trips, of which 400 have days or a weekly limit, and on a route of 2,000 places, with the notes spread over three files |
+| The printed logs, margins, totals, arrival lines, faults, verdict and lines on later docks | test/audit.py works out each line from the rules and the new plan's stops. It checks the built program on 1,000 random trips, of which 400 have days or a weekly limit, on 300 more that sleep in, and on two routes of 2,000 places, with the notes spread over three files |
 | The Python planner, and the call to it | The same audit, which finds the old plan's stops by itself, and planners that fail, crash or hang, swapped into the built program |
 | Reading the trip and the notes, and matching names | The same audit, examples of good and bad input, damaged trip files, and names with each of Unicode's punctuation marks, letters, digits and symbols |
 | That a trip with no days and no weekly limit gets the answer that it did before there were any | The examples and the audit that it had then |
+| That a trip that doesn't ask to sleep in gets the answer that it did before it could | The examples and the audit that it had then |
 | That 100 places with days and a weekly limit take a few seconds at most | test/long_week.py times and audits six such routes |
 | That an impossible trip names the first place that can't be reached | Examples |
 
-The search is also compared with a model that tries every stay, in case the proved rules were misstated. That uses 1,000 long trips in steps of two hours, and 1,000 short ones in steps of a minute. As many again have days, a weekly limit or both.
+The search is also compared with a model that tries every stay, in case the proved rules were misstated. That uses 1,000 long trips in steps of two hours, and 1,000 short ones in steps of a minute. As many again have days, a weekly limit or both. Sleeping in is compared with a model that drives the trip again with each longer stay, on 2,000 trips of those kinds.
