@@ -90,23 +90,30 @@ Some or all of the wait stays at the gate in these cases:
 - **The old plan is valid, and waits at the gate too.** The new plan never arrives later than a valid old one, so the driver sleeps in only until the two would arrive together.
 
 ## What's proved, and what's tested
-The proofs cover every run that finishes. That the program finishes, without a panic and in good time, is only tested. To arrive is to reach the last dock's gate, so nothing is promised about how early any other dock is served.
+The proofs are about the trip and the notes as the program has read them, and the plans that it works out from them. These jobs are only tested, so a slip in one could still break a rule below:
+- **Reading the files:** the limits, the route, the hours, the days and `sleep_in`, which names match, and what counts as bad input. A note that's lost in reading doesn't keep a plan out of its lot.
+- **Getting the old itinerary** from the Python planner.
+- **Printing the plans,** with their times, margins and verdict.
+- **Finishing,** without a panic and in good time.
+
+To arrive is to reach the last dock's gate. Nothing is promised about how early any other dock is served.
 
 **Proved, for every trip:**
-- An itinerary is called valid exactly when it keeps the supplied driving, shift, break and rest limits, never pulls into a lot that's listed as full, drives the whole route in order, parks at no dock, and starts each dock's work as soon as that's open and within its longest wait. src/safety.stet states these rules without using the duty clock. They include the two below.
-- No drive in a valid itinerary ends with more than the weekly limit on duty since the last restart, counting what was `used` if there has been none.
-- A valid itinerary never starts work at a dock that's shut, or pulls into a lot that's full, on that day at that hour. Reading the days from the files, and printing them, are only tested.
-- The new itinerary is valid. It's checked again on every run, before it's printed.
-- If any choice of stops is valid, there's a new itinerary. Without `sleep_in`, no valid choice arrives a minute earlier, or arrives at the same time with fewer stops. That covers every stay in whole minutes, up to a week longer than the longest rest or restart that can be asked for.
-- With `sleep_in`, the new itinerary has the stays of that earliest one, except that the stay described under [Sleeping in](#sleeping-in) may be longer. Work starts at every dock in the same minute as in the earliest one. Of the valid itineraries like that, in the same range of stays, it arrives last, leaving out any that arrive after a valid old one. Reading `sleep_in` from the file is only tested.
+- An itinerary is called valid exactly when it keeps all of these rules, which src/safety.stet states without using the duty clock:
+  - No drive ends past the limit on driving, on the shift, between breaks or on the week, counting what was `used`. A stop that's too short doesn't count as a break, a rest or a restart. Waiting and working at a dock may run past a limit.
+  - It never pulls into a lot that's full on that day at that hour, and never parks at a dock.
+  - It drives the whole route in order. Each dock's work starts as soon as that dock is open, on that day at that hour, and within its `max_wait`.
+- The new itinerary is valid. It's also checked again on every run, before it's printed.
+- If any choice of stops is valid, there's a new itinerary. Without `sleep_in`, no valid choice arrives earlier, or at the same time with fewer stops. A stop may be any whole number of minutes, up to a week more than 9999:59.
+- `sleep_in` changes only the stay that [Sleeping in](#sleeping-in) names, and never changes when work starts at any dock. That stay grows as much as it can while the itinerary stays valid, and arrives no later than a valid old one.
 - If the old itinerary is valid, there's a new one that arrives no later, and starts the last dock's work no later, with or without `sleep_in`.
-- If both are valid, the docks that are listed as later are exactly those whose work starts later in the new one, each once, in route order and by the right number of minutes. Otherwise none is listed. Printing that list is only tested.
-- No driving margin in a valid itinerary is past a limit. A margin's minutes, the limit that it names and its wording are only tested.
-- Every file of notes on the command line is read. Each lot after the start is taken to be full in just the hours that the notes with a matching name give, from all of those files: on the notes' days if `departs` has a day, and otherwise every day. Turning a file's text into notes, and deciding which names match, are only tested.
-- A trip with no day in `departs` is never planned by hours that have days.
+- If both are valid, the docks that are listed as later are exactly those whose work starts later in the new one, each once, in route order and by the right number of minutes. Otherwise none is listed.
+- No driving margin in a valid itinerary is past a limit. A margin's minutes, and the limit that it names, are only tested.
+- Every file of notes on the command line is read. Each lot after the start is full in just the hours that its notes give, from all of those files.
+- If the trip has a day, a note counts on the days that it names. If it has none, every note counts every day, and no dock's hours have days.
 - The log is in order, and counts every minute exactly once, as what the truck is doing in that minute. Its totals for driving, working, waiting and resting are the itinerary's. The place that an entry names, and marking it as a restart, are only tested.
-- A trip that can be read is planned. One that can't exits with 2, and prints no plan.
-- Once a trip has been planned, the command exits with 3 if writing the report fails. Otherwise it has written all of the report, and exits with 0 if there's a new plan and 1 if there isn't. What the report says is only tested.
+- Files that are refused as bad input give exit code 2, and no plan. Any other trip is planned.
+- Once a trip has been planned, the command writes the whole report, and exits with 0 if there's a new plan and 1 if there isn't. If writing fails it exits with 3, unless a closed pipe has already ended it.
 
 **Only tested:**
 
