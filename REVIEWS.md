@@ -38,3 +38,42 @@ Each was tried, and could hurt a driver. README.md or NOTES.md allows all but th
 - 460 routes of 30 to 500 places were timed, some with limits of 9999:59. None with 100 places or fewer took over a second, and the slowest took 14 s.
 - About 65 odd files: other encodings and line ends, repeated columns and fields, files cut short or joined, nulls, the longest rests, and control characters in names. Apart from those above, none gave a wrong plan or a panic.
 - Notes given twice or through a pipe, swapped arguments, a folder for a file, a link to the program, a closed output, and an empty or misleading Python environment all did no harm.
+
+## 2027-01-09, a second look, at 43d162d
+One more bug was found, in the choice among plans that tie. The ditto-mark bug above is still open.
+
+### Bug: the new plan puts off a delivery, though that gains no time and saves no stop
+Run this trip with no notes.
+
+    {"start": "Yard", "departs": "08:00",
+     "limits": {"driving": "11:00", "shift": "14:00", "driving_between_breaks": "8:00",
+                "break_length": "0:30", "rest_length": "10:00"},
+     "route": [
+      {"type": "lot", "name": "Cedar", "drive": "8:00"},
+      {"type": "dock", "name": "Mill", "drive": "4:00", "open": ["06:00-10:00"], "work": "1:00"},
+      {"type": "dock", "name": "Depot", "drive": "0:30", "open": ["13:00-17:00"], "work": "1:00"},
+      {"type": "dock", "name": "Sidney", "drive": "1:00", "open": ["06:00-18:00"], "work": "1:00"}]}
+
+- **The right answer** serves Mill on day 2 at 06:00, as the valid old plan does, with `dock closes in 4:00`. The owner's decision in NOTES.md lets a plan serve an earlier dock later "if that makes the last arrival earlier or saves a stop". Here it does neither: both plans stop once, at Cedar, and reach Sidney on day 2 at 15:00.
+- **The program** rests at Cedar for 13:59, and reaches Mill at 09:59 with `dock closes in 0:01`. A driver who is a minute late loses the morning delivery until the next day. It does print `The new plan starts work at Mill 3:59 later than the old one.`
+
+The delay can pass a day. Leave on `Mon 08:00`, open Mill `Mon-Fri 06:00-10:00` and Depot `Wed 13:00-17:00`, add a lot 0:00 after Depot, and put Sidney 8:00 after that. Both plans stop twice and arrive on Thursday at 08:00, but the new one serves Mill on Wednesday at 09:59 and not on Tuesday at 06:00.
+
+It's uncommon. Of 5,084 random trips with several docks and two valid plans, 40 served a dock later, and in 23 of those that gained neither time nor a stop. README.md promises nothing about the earlier docks, and these plans do wait less at Depot. If the owner wants that trade, it's the decision in NOTES.md that has to change.
+
+### More gaps for the owner to decide
+Each was tried, and could hurt a driver.
+1. **A tie can undo `sleep_in`, even when the old plan isn't valid.** Leave on `Fri 09:00` with the limits above, for the lots Cedar (7:00), Oak (1:00), Elm (4:00) and Pine (1:00), and a dock (4:00) that's open `Mon-Fri 06:00-08:00`. Oak is always full, and Pine is full `Sat 09:00-24:00` and `Sun-Mon 00:00-24:00`. The plan takes its break at Pine a minute before that fills, and stands at the gate for 40:31. With the break at Elm, which has no notes, there would be no wait. NOTES.md allows this.
+2. **If Python can't start, there's no new plan, and the exit code is 2, as for bad input.** A copy of out/ that had lost the execute bits in its `.foreign` folder did that. Killing the process that starts Python, before the planner is called, gave 101. Each prints a message. NOTES.md promises the new plan when the old planner crashes, and doesn't speak of these.
+3. **Notes that end up on the header's line are lost without a warning,** if the header has a third column. With examples/trip.json, the one line `lot,full,by Cedar Rest Area,16:00-05:00,Ann` is a file with no notes, and the truck parks at Cedar at 17:00. So is a file whose lines end in U+2028, or a header with no line end to which one note was appended.
+4. **A dock's driving margin is as of reaching its gate, and README.md doesn't say so.** Leave at 06:00 for a dock 3:00 away that's open `06:00-08:00`. The margin is `5:00 to the limit between breaks`, but when the work ends the shift is 25 hours old, and the driver can't drive off.
+5. **A note about one day can make a trip with no day look impossible.** For a lot 7:15 away and a dock 6:45 after it, the note `Sat 00:00-24:00` gives `There's no valid itinerary for this trip.` Nothing says that a day in `departs` would find one. NOTES.md allows this.
+6. **100 places can take 12 s, where README.md says about a second, and a few at most.** That took days, a weekly limit, and 31 docks a few minutes apart that open for half an hour in every two. About 1,900 runs searched for slow routes of 100 places. Most routes drawn at random took under a second and none took minutes, so it isn't counted as a bug.
+
+### What else was tried
+- 3,000 new trips were compared with changed copies of themselves. Planning again from each of 4,551 stops, with the clock given as `used`, kept the arrival. So did moving the whole trip to other weekdays, or adding a weekly limit that's never reached, and an added lot never made a plan worse. All 460 impossible trips named the first place that can't be reached.
+- Rules 11 and 13 say "as fast". On 18 routes of 200 or 1,000 places, the times and the output match the builds from before those tickets.
+- Rule 7 was tried on 140,000 pairs of random names, 20,000 of them against the build from before punctuation was ignored. The only misses had Greek's ancient iota subscript under a second accent, or its spacing grave accent.
+- Notes of a million lines, 3,000 notes on every lot, and 20,000 files of notes each took 7 s at most.
+- The build from `stet release` gives README.md's two examples and the owner's 24 cases. It also ran from a moved folder, 60 times at once, with slow pipes and odd file names, and with a trip file that was replaced during the run.
+- About 90 more odd fields, times and lines of notes were read rightly or refused, apart from gap 3 and a quoted cell whose only line break is a lone CR, which hides a note as ditto marks do.
