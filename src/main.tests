@@ -1380,3 +1380,42 @@ test "an impossible trip is refused in the same way if the driver would sleep in
     expect refusal.exit_code == 1 and run_command("sleepy") == refusal
   })
 }
+
+// Cedar is 7:15 away, and the new plan sleeps there from 17:00 unless a note says that it's full.
+fn run_with_notes(notes: Str) -> CommandResult {
+  route = [
+    lot_json("Prairie", "3:30"),
+    lot_json("Cedar", "3:45"),
+    lot_json("Platte", "1:30"),
+    lot_json("Big Oak", "1:45"),
+    dock_json("Sidney", "3:30", "06:00-10:00", "1:30"),
+  ]
+
+  write_file("trip", trip_json("09:45", route))
+  write_file("notes", notes)
+  run_command("trip notes")
+}
+
+fn refusal_with(message: Str) -> CommandResult {
+  CommandResult { exit_code: 2, stderr: "sleep-en-route: {message}\n" }
+}
+
+test "a cell with a line break is refused, by the line on which its row begins" with scenarios {
+  with_tool(() => {
+    (notes, line) = each(
+      (
+        "lot,full,noted by,date,remark\nPlatte,19:00-04:00,Bo,Jan 4,tight\n"
+          + "Big Oak,19:30-06:00,Ann,\",small\nCedar,16:00-05:00,\",\",\"\n",
+        3,
+      ),
+      ("lot,full,noted by,remark\nBig Oak,19:30-06:00,\"\nCedar,16:00-05:00,\",tight\n", 2),
+      ("lot,full,noted by\nBig Oak,19:30-06:00,\"\rCedar,16:00-05:00,\"\n", 2),
+      ("lot,full,remark\nBig Oak,19:30-06:00,\"\nCedar,16:00-05:00,\"tight, dark\"\n", 2),
+    )
+
+    expect run_with_notes(notes) == refusal_with(
+      "notes: the row that begins on line {line} has a line break inside quotes"
+        + " (remove any ditto marks, and keep each note on one line)"
+    )
+  })
+}
