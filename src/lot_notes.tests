@@ -64,6 +64,38 @@ test "every line gives its note, or the file is refused" (
   expect notes.map(note => note.lot) == List.filled_by(remarks.size, at => "Lot {at}")
 }
 
+// So many cells, of which about half are ditto marks.
+fn typed_remarks(edit rng: random.Rng, count: Int) -> List<Text> {
+  var cells = List<Text>()
+  for _ in 0..count {
+    remark = if rng.below(2) == 0 { Remark.ditto } else { Remark.all[rng.below(Remark.all.size)] }
+    cells.push(remark.typed)
+  }
+
+  cells
+}
+
+test "no line is lost, whatever its length, its ending and the quotes in it" {
+  (before, after) = (each(0..=2), each(0..=3))
+  ending = each("\n", "\r\n", "\r", "\n\n")
+  header = List.filled(before, "") + ["lot", "full"] + List.filled(after, "")
+  for seed in 0..500 {
+    var rng = random.new(u64(seed)), text = header.join(",") + "\n", lots = List<Text>()
+    for at in 0..2 + seed % 2 {
+      count = if rng.below(3) == 0 { rng.below(after + 2) } else { after }
+      cells = typed_remarks(edit rng, before)
+        + ["Lot {at}", "18:00-05:00"]
+        + typed_remarks(edit rng, count)
+      if at > 0 { text.add(ending) }
+      text.add(cells.join(","))
+      lots.push("Lot {at}")
+    }
+
+    notes = parse(text) catch _ { continue }
+    expect (text, notes.map(note => "{note.lot}")) == (text, lots)
+  }
+}
+
 test "a spreadsheet's quoted remark may have commas, quotes or several lines" {
   remark = each(`"tight, dark, loud"`, `"under 13'6"""`, "\"Tight, dark.\nCome early.\"")
   column = each(0, 1, 2)
