@@ -17,6 +17,7 @@
 11. A trip with no weekly limit, and no days in it or its notes, gets the answer that it got before there were either, as fast.
 12. Sleeping in never changes when work starts at any dock.
 13. A trip that doesn't ask to sleep in gets the answer that it got before it could, as fast.
+14. Each line of notes under the header is blank or is read as one note, or else the run stops.
 
 ## Other rules that a user would notice
 - A truck that got into a lot before it filled may stay through the full hours. Any truck may drive past a full lot.
@@ -37,7 +38,7 @@
 - Punctuation in a lot's name is every character that Unicode calls so, and these look-alikes: ʻ, ʼ, ´ and the backtick, the minus sign, and the combining overline and double underline. Names that are all punctuation match each other.
 - Invisible characters and the style of a letter or a digit don't count either, so "⑴" is "1". Accents do. Case follows Unicode's default rules, so the Turkish İ and ı aren't i.
 - Names are printed as the trip gives them. Notes on lots that aren't on the route, and other columns, are ignored.
-- A note that can't be read, or an unknown field in the trip, stops the run.
+- A note that can't be read, or an unknown field in the trip, stops the run. A line of nothing but commas, which is how a spreadsheet saves an empty row, counts as blank.
 - If the old planner is stranded, raises an error, crashes, runs out of time or gives stops that aren't whole minutes along the route, the output says so and the new plan is still printed.
 
 ### The owner's decisions
@@ -47,7 +48,7 @@
 - **Arrival is at the last dock's gate.** An earlier arrival never makes the unloading later. A dock's `max_wait` keeps a plan from spending the night at its gate.
 - **The docks before the last don't count as arrivals,** and have no due dates. A plan may serve one later than a valid old itinerary does, even a day later, if that makes the last arrival earlier or saves a stop. A line under the verdict says so.
 - **A note that matches no lot on the route is ignored without a word,** since pooled notes cover other routes too. So is a misspelled one, such as "Lowe's" for "Love's", and a plan may then park at that lot while it's full.
-- **A quoted cell that may hide a note stops the run.** That's one with a line break and as many commas as a row, which is what two ditto marks (") make.
+- **A note is one line.** A cell that holds a line break, LF or CR, stops the run, even if it's an honest remark. A quoted cell on one line may hold commas and quotes.
 - **A plan may rest at the start whatever the notes say,** since the truck already has its space there.
 - **A plan keeps no cushion,** so it may pull into a lot in the minute that it clears. The margin then says how long until the lot fills again, and not that a minute earlier it was full.
 - **The only limits** are driving in a shift, the shift's length, driving between breaks, a break's length, a rest's length and, if it's given, the weekly limit with a restart's length. A rest can't be split.

@@ -67,6 +67,9 @@ The first file is the trip, like [examples/trip.json](examples/trip.json).
 
 Any further files are the pooled notes, like [examples/lots.csv](examples/lots.csv), with the columns `lot` and `full`. A note gives one period, so put a second one on a line of its own. A lot is full whenever any note says so. One with no notes is taken to have room, and its margin says "no notes on this lot".
 
+Each line under the header is blank or is one note. These could hide a note, so they're bad input, and the message names the file and the line:
+- **A cell that holds a line break,** LF or CR, even in an honest remark. Two ditto marks (`"`) make such a cell of all that's between them. A quoted cell on one line may hold commas and quotes.
+
 Case, spacing and punctuation don't count in a lot's name, so `St Paul I80` is `St. Paul (I-80)`. Letters, digits and symbols such as `+` do, so `Lowe's #12`, `Love's #21` and `Love's` aren't `Love's #12`. That has two limits:
 - A note with any other misspelling is ignored without a warning, and a plan may then park at that lot while it's full.
 - Lots whose names match share their notes, even `Mile 12.5` and `Mile 125`.

@@ -50,31 +50,39 @@ pub fn lot_key(name: Str) -> Text {
   unicode.name_key(plain)
 }
 
-pub data StrayQuote { line: Size }
+// A row that may hide a note, by the line on which it begins.
+pub type HiddenNote = line_break(line: Size)
 
-pub StrayQuote is Shown {
+pub HiddenNote is Shown {
   fn text(self) -> Text {
-    "a quote on line {@line} takes in what may be another note"
-      + " (remove any ditto marks, or keep the quoted cell on one line)"
+    match self {
+      :line_break(line) => "the row that begins on line {line} has a line break inside quotes"
+        + " (remove any ditto marks, and keep each note on one line)"
+    }
   }
 }
 
-// CSV reads all that's between two stray quotes, such as ditto marks, as one cell. If that takes in
-// a note, the cell has a line break and a whole row's commas.
+// CSV reads all that's between two stray quotes, such as ditto marks, as one cell. That may take in
+// other notes, so each row has to be one line.
 fn refuse_hidden_notes(text: Str) {
   var rows = csv.reader(text, ',')
-  while rows.next() {
-    if rows.row.any(cell => cell.has('\n') and cell.count(",") >= rows.row.size - 1) {
-      fail StrayQuote { line: rows.line }
+  loop {
+    has_row = rows.next() catch e {
+      if e.line > rows.line { fail HiddenNote.line_break(rows.line) }
+      return  // Decoding tells of any other mistake in the CSV.
+    }
+
+    if not has_row { return }
+    if rows.row.any(cell => cell.has('\n') or cell.has('\r')) {
+      fail HiddenNote.line_break(rows.line)
     }
   }
 }
 
 // The notes in a CSV file.
 pub fn parse(text: Str) -> List<Note> {
-  notes = csv.decode<Note>(text, ',', csv.RecordOptions { trim_cells: true })
   refuse_hidden_notes(text)
-  notes
+  csv.decode<Note>(text, ',', csv.RecordOptions { trim_cells: true })
 }
 
 // One of these notes says that the lot with this key is full in this period.

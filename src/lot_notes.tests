@@ -96,12 +96,36 @@ test "no line is lost, whatever its length, its ending and the quotes in it" {
   }
 }
 
-test "a spreadsheet's quoted remark may have commas, quotes or several lines" {
-  remark = each(`"tight, dark, loud"`, `"under 13'6"""`, "\"Tight, dark.\nCome early.\"")
+test "a spreadsheet's quoted remark may have commas and quotes" {
+  remark = each(`"tight, dark, loud"`, `"under 13'6"""`)
   column = each(0, 1, 2)
   text =
     line_with("remark", column, "lot", "full") + line_with(remark, column, "Elm", "18:00-05:00")
   expect parse(text).map(note => "{note.lot} {note.full}") == ["Elm 18:00-05:00"]
+}
+
+test "a line break is refused in any cell, even in an honest remark" {
+  (row, column) = (each(0..3), each(0..3))
+  var rows: List<List<Text>> = [
+    ["lot", "full", "remark"],
+    ["Elm", "18:00-05:00", "Tight."],
+    ["Oak", "19:00-05:00", ""],
+  ]
+  rows[row][column] = "\"{rows[row][column]}{each("\n", "\r", "\r\n")}\""
+  text = rows.map(cells => cells.join(",")).join("\n\n")
+  expect parse(text) fails HiddenNote.line_break(line) and line == 2 * row + 1
+}
+
+test "any other mistake in the CSV is refused by its own line" {
+  row = each(
+    `Oak,19:00-05:00,13'6"`,
+    `Oak,19:00-05:00,"`,
+    "Oak,19:00-05:00,a\rb",
+    "Oak,19:00-05:00",
+  )
+  expect parse(
+    "lot,full,remark\nElm,18:00-05:00,\n{row}\nAsh,20:00-05:00,\n"
+  ) fails csv.ParseError { line: 3, .. }
 }
 
 // Each row has ways of typing one letter, digit or symbol. No two rows match.

@@ -127,8 +127,8 @@ test "ditto marks beside two notes can't hide the second" with scenarios {
         """,
     )
 
-    stderr = "sleep-en-route: dittos: a quote on line 3 takes in what may be another note"
-      + " (remove any ditto marks, or keep the quoted cell on one line)\n"
+    stderr = "sleep-en-route: dittos: the row that begins on line 3 has a line break inside quotes"
+      + " (remove any ditto marks, and keep each note on one line)\n"
     expect run_command("trip dittos") == CommandResult { exit_code: 2, stderr }
   })
 }
