@@ -1419,3 +1419,12 @@ test "a cell with a line break is refused, by the line on which its row begins" 
     )
   })
 }
+
+test "a ditto mark for the lot is refused" with scenarios {
+  with_tool(() => {
+    mark = each(`""""`, "\u{201d}", "-")
+    expect run_with_notes("lot,full\nCedar,01:00-05:00\n{mark},16:00-18:00\n") == refusal_with(
+      "notes: lot: must be the lot's name, written out in place of any ditto mark or dash, on line 3"
+    )
+  })
+}
