@@ -179,9 +179,11 @@ fn typed_name(parts: Parts, seed: u64) -> Text {
   name
 }
 
+fn notes_on(lot: Str) -> Text { "lot,full\n\"{lot.replace(`"`, `""`)}\",18:00-05:00\n" }
+
 fn note_reaches(noted: Str, on_route: Str) -> Bool {
   var notes = LotNotes()
-  notes.add(parse("lot,full\n\"{noted.replace(`"`, `""`)}\",18:00-05:00\n"))
+  notes.add(parse(notes_on(noted)))
   hours(notes, on_route) == "18:00-05:00"
 }
 
@@ -233,6 +235,27 @@ test "no letter's case counts" {
     expect lot_key(unicode.upper(name)) == lot_key(name)
     expect lot_key(unicode.lower(name)) == lot_key(name)
   }
+}
+
+fn is_read(lot: Str) -> Bool {
+  _ = parse(notes_on(lot)) catch _ { return false }
+  true
+}
+
+test "a note is read just when something is left of its lot's name to match" {
+  set_time_limit(120s)
+  for char in chars_in("L M N S P Z Cc Cf") {
+    name = "{char}"
+    expect (name, is_read(name)) == (name, lot_key(name) != "")
+  }
+}
+
+test "no mix of spacing, punctuation and invisible characters is a lot's name" (seed: u64) {
+  var rng = random.new(seed), name = ""
+  nothings = gaps + marks.flat_map(ways => ways)
+  for _ in 0..rng.below(6) { name.add(nothings[rng.below(nothings.size)]) }
+  expect parse(notes_on(name)) fails csv.RecordError { column: "lot", line: 2, .. }
+  expect is_read("{name}+{name}")
 }
 
 // How names were matched while punctuation counted. Pooled notes rely on all of these matches.
