@@ -10,7 +10,7 @@
 4. I never arrive at the last dock later than I would by a valid old itinerary, even if I sleep in.
 5. A plan drives the whole route in order, and starts each dock's work while that dock is open, on that day at that hour.
 6. If there's a way to make the trip within these rules, I get the one that arrives first. If I ask to sleep in, I get that one with at most one stay made longer.
-7. A note counts for a lot whenever their names differ only in case, spacing or punctuation. Names that have matched before still match.
+7. A note counts for a lot whenever their names differ only in case, spacing or punctuation. Names that have matched before still match, unless nothing is left of them. A note with such a lot stops the run.
 8. When both plans are valid, I'm told of every dock whose work the new one starts later, even by a minute, and of no other.
 9. A valid plan never says that I'm past a limit.
 10. No plan has me drive with more than my weekly limit on duty since my last restart.
@@ -35,7 +35,7 @@
 - `sleep_in` moves the wait at the last dock into the last stay of `rest_length` or longer. With no such stay it moves it to the start, unless my shift has begun, which is when `used.shift` is more than 0:00. Nothing moves if there's another dock between that place and the last one.
 - Sleeping in makes the stops after it later too. It takes the longest delay at which each of their lots has room, even if a shorter one would find a lot full. The rest of the wait stays at the gate.
 - `"sleep_in": null` is bad input, like any other value but `true` and `false`.
-- Punctuation in a lot's name is every character that Unicode calls so, and these look-alikes: ʻ, ʼ, ´ and the backtick, the minus sign, and the combining overline and double underline. Names that are all punctuation match each other.
+- Punctuation in a lot's name is every character that Unicode calls so, and these look-alikes: ʻ, ʼ, ´ and the backtick, the minus sign, and the combining overline and double underline. A lot on the route may have a name that's all punctuation, but no note can then name it.
 - Invisible characters and the style of a letter or a digit don't count either, so "⑴" is "1". Accents do. Case follows Unicode's default rules, so the Turkish İ and ı aren't i.
 - Names are printed as the trip gives them. Notes on lots that aren't on the route, and other columns, are ignored.
 - A note that can't be read, or an unknown field in the trip, stops the run. A line of nothing but commas, which is how a spreadsheet saves an empty row, counts as blank.

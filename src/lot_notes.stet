@@ -3,7 +3,10 @@ import csv
 import unicode
 import ./daily { Period }
 
-pub type LotName = Text where not it.is_blank(), "can't be blank"
+pub type LotName = Text
+  where not it.is_blank(), "can't be blank",
+    not it.chars.all(char => is_left_out(char)),
+    "must be the lot's name, written out in place of any ditto mark or dash"
 
 pub data Note { lot: LotName, full: Period }
 
@@ -31,6 +34,8 @@ fn looks_like_punctuation(char: Char) -> Bool {
   }
 }
 
+fn is_left_out(char: Char) -> Bool { is_ignored(char) or looks_like_punctuation(char) }
+
 fn without(text: Str, is_dropped: fn(Char) -> Bool) -> Text {
   var kept = ""
   for char in text.chars {
@@ -45,7 +50,7 @@ fn without(text: Str, is_dropped: fn(Char) -> Bool) -> Text {
 pub fn lot_key(name: Str) -> Text {
   // Characters are dropped on both sides of NFKC, since it hides some punctuation (´ becomes an
   // accent) and brings out more (⑴ becomes (1), and ŉ becomes U+02BC and n).
-  typed = without(name, char => is_ignored(char) or looks_like_punctuation(char))
+  typed = without(name, is_left_out)
   plain = without(unicode.nfkc(typed), char => is_ignored(char) or char == '\u{2bc}')
   unicode.name_key(plain)
 }
