@@ -1428,3 +1428,17 @@ test "a ditto mark for the lot is refused" with scenarios {
     )
   })
 }
+
+test "a period outside the full column is refused" with scenarios {
+  with_tool(() => {
+    (notes, line) = each(
+      ("lot,full,by\nCedar,01:00-05:00,16:00-18:00\n", 2),
+      ("lot,full,by Cedar,16:00-05:00,Ann\n", 1),
+    )
+
+    expect run_with_notes(notes) == refusal_with(
+      "notes: line {line} has a period outside the full column"
+        + " (give each period a line of its own, under a header that names lot and full)"
+    )
+  })
+}
