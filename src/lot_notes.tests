@@ -128,6 +128,35 @@ test "any other mistake in the CSV is refused by its own line" {
   ) fails csv.ParseError { line: 3, .. }
 }
 
+// A header and two notes, with this typed over one of the cells. Line 1 is blank.
+fn notes_with(cell: Str, row: Int, column: Int) -> Text {
+  var rows: List<List<Text>> = [
+    ["by", "lot", " full ", ""],
+    ["Ann", "Elm", "18:00-05:00", ""],
+    ["Bo", "Oak", "Sat 19:00-05:00", "tight"],
+  ]
+
+  rows[row][column] = cell
+  "\n" + rows.map(cells => cells.join(",")).join("\n")
+}
+
+test "a period in any cell is read as a note's, or its line is refused" (period: Period) {
+  (row, column) = (each(0..3), each(0..4))
+  typed = each("{period}", " {period}\t", "\"{period}\"", "{period}".lower_ascii())
+  notes = parse(notes_with(typed, row, column)) catch e {
+    expect row == 0 or column != 2
+    expect "{e}".contains("line {row + 2}")
+    return
+  }
+
+  expect row > 0 and column == 2 and notes[row - 1].full == period
+}
+
+test "a remark or a heading that only mentions hours is ignored" (period: Period) {
+  remark = each("diner open {period}", "{period} diner", "{period}?")
+  expect parse(notes_with(remark, each(0..3), each(0, 3))) == parse(notes_with("", 0, 0))
+}
+
 // Each row has ways of typing one letter, digit or symbol. No two rows match.
 const lookalikes: List<List<Text>> = [
   ["a", "A", "\u{ff21}"],
