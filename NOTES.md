@@ -37,7 +37,7 @@
 - `"sleep_in": null` is bad input, like any other value but `true` and `false`.
 - Punctuation in a lot's name is every character that Unicode calls so, and these look-alikes: ʻ, ʼ, ´ and the backtick, the minus sign, and the combining overline and double underline. A lot on the route may have a name that's all punctuation, but no note can then name it.
 - Invisible characters and the style of a letter or a digit don't count either, so "⑴" is "1". Accents do. Case follows Unicode's default rules, so the Turkish İ and ı aren't i.
-- Names are printed as the trip gives them. Notes on lots that aren't on the route, and other columns, are ignored.
+- Names are printed as the trip gives them. Notes on lots that aren't on the route are ignored. So are other columns, unless a cell is just a period.
 - A note that can't be read, or an unknown field in the trip, stops the run. A line of nothing but commas, which is how a spreadsheet saves an empty row, counts as blank.
 - If the old planner is stranded, raises an error, crashes, runs out of time or gives stops that aren't whole minutes along the route, the output says so and the new plan is still printed.
 

@@ -70,6 +70,7 @@ Any further files are the pooled notes, like [examples/lots.csv](examples/lots.c
 Each line under the header is blank or is one note. These could hide a note, so they're bad input, and the message names the file and the line:
 - **A cell that holds a line break,** LF or CR, even in an honest remark. Two ditto marks (`"`) make such a cell of all that's between them. A quoted cell on one line may hold commas and quotes.
 - **A lot with no name,** once spacing, punctuation and invisible characters are ignored, such as a ditto mark or `-`. Write the name out on every line. A lot that's written as a word such as `same`, or a symbol such as `^`, is still just a misspelling, and its note is ignored without a warning.
+- **A period outside the `full` column,** in the header too. That's any other cell that's just a period, with or without days. A remark that only mentions hours, such as `diner open 06:00-22:00`, is ignored like the rest of the other columns.
 
 Case, spacing and punctuation don't count in a lot's name, so `St Paul I80` is `St. Paul (I-80)`. Letters, digits and symbols such as `+` do, so `Lowe's #12`, `Love's #21` and `Love's` aren't `Love's #12`. That has two limits:
 - A note with any other misspelling is ignored without a warning, and a plan may then park at that lot while it's full.

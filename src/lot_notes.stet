@@ -56,21 +56,29 @@ pub fn lot_key(name: Str) -> Text {
 }
 
 // A row that may hide a note, by the line on which it begins.
-pub type HiddenNote = line_break(line: Size)
+pub type HiddenNote = line_break(line: Size) | stray_period(line: Size)
 
 pub HiddenNote is Shown {
   fn text(self) -> Text {
     match self {
       :line_break(line) => "the row that begins on line {line} has a line break inside quotes"
         + " (remove any ditto marks, and keep each note on one line)"
+      :stray_period(line) => "line {line} has a period outside the full column"
+        + " (give each period a line of its own, under a header that names lot and full)"
     }
   }
 }
 
+// What `trim_cells` removes before a cell is decoded.
+const padding = ascii_set(" \t")
+
+fn is_period(cell: Str) -> Bool { Period.read(cell.trim_chars(padding)) is not none }
+
 // CSV reads all that's between two stray quotes, such as ditto marks, as one cell. That may take in
-// other notes, so each row has to be one line.
+// other notes, so each row has to be one line. Decoding takes one period from each row under the
+// header, so any other would be lost.
 fn refuse_hidden_notes(text: Str) {
-  var rows = csv.reader(text, ',')
+  var rows = csv.reader(text, ','), most_periods = 0
   loop {
     has_row = rows.next() catch e {
       if e.line > rows.line { fail HiddenNote.line_break(rows.line) }
@@ -81,6 +89,12 @@ fn refuse_hidden_notes(text: Str) {
     if rows.row.any(cell => cell.has('\n') or cell.has('\r')) {
       fail HiddenNote.line_break(rows.line)
     }
+
+    if rows.row.count(cell => is_period(cell)) > most_periods {
+      fail HiddenNote.stray_period(rows.line)
+    }
+
+    most_periods = 1
   }
 }
 
