@@ -1442,3 +1442,75 @@ test "a period outside the full column is refused" with scenarios {
     )
   })
 }
+
+const use_24_hours = "looks like 12-hour times, but times are on the 24-hour clock"
+  + " (write 8:00-17:00 for a day's hours, or 8:00-05:00 for hours that do run past midnight)"
+
+test "hours on a 12-hour clock are refused, at a dock or in a note" with scenarios {
+  with_tool(() => {
+    hours = each("8:00-5:00", "Mon-Fri 10:00-6:30", "12:00-8:00")
+    write_file("late", trip_json("16:45", [dock_json("Sidney", "2:00", hours, "1:00")]))
+    expect run_command("late") == refusal_with("late: \"route[0].open[0]\": {use_24_hours}")
+    expect run_with_notes("lot,full\nCedar,{hours}\n")
+      == refusal_with("notes: full: {use_24_hours}, on line 2")
+  })
+}
+
+test "other hours with one digit, and remarks with commas, quotes or hours, are read"
+    with scenarios {
+  with_tool(() => {
+    route = [
+      lot_json("Cedar", "7:15"),
+      lot_json("Big Oak", "3:15"),
+      dock_json("Sidney", "3:30", "6:00-10:00", "1:30"),
+    ]
+
+    write_file("trip", trip_json("09:45", route))
+    write_file(
+      "notes",
+      "lot,full,remark\nCedar,18:00-5:00,\"tight, dark, loud\"\n"
+        + "Big Oak,08:00-05:00,diner open 06:00-22:00\nElm,8:00-0:00,\"\"\"\"\n",
+    )
+    stdout = """
+      OLD PLAN
+      NOT VALID: it parks at Big Oak when that's listed as full.
+      Arrives at Sidney on day 2 10:15. Work starts on day 3 06:00.
+
+      From           For  Doing
+      day 1 09:45   7:15  driving to Cedar
+      day 1 17:00   0:30  resting at Cedar
+      day 1 17:30   3:15  driving to Big Oak
+      day 1 20:45  10:00  resting at Big Oak
+      day 2 06:45   3:30  driving to Sidney
+      day 2 10:15  19:45  waiting at Sidney
+      day 3 06:00   1:30  working at Sidney
+
+      Stop     Arrives      Driving margin                    Margin at the stop
+      Cedar    day 1 17:00  0:45 to the limit between breaks  lot fills in 1:00
+      Big Oak  day 1 20:45  0:30 to the driving limit         lot is FULL
+      Sidney   day 2 10:15  4:30 to the limit between breaks  dock opens in 19:45
+
+      In all: 14:00 driving + 1:30 working + 19:45 waiting + 10:30 resting = 45:45
+
+      NEW PLAN
+      Arrives at Sidney on day 2 09:45. Work starts on day 2 09:45.
+
+      From           For  Doing
+      day 1 09:45   7:15  driving to Cedar
+      day 1 17:00  10:00  resting at Cedar
+      day 2 03:00   6:45  driving to Sidney
+      day 2 09:45   1:30  working at Sidney
+
+      Stop    Arrives      Driving margin                    Margin at the stop
+      Cedar   day 1 17:00  0:45 to the limit between breaks  lot fills in 1:00
+      Sidney  day 2 09:45  1:15 to the limit between breaks  dock closes in 0:15
+
+      In all: 14:00 driving + 1:30 working + 0:00 waiting + 10:00 resting = 25:30
+
+      Only the new plan is valid.
+
+      """
+
+    expect run_command("trip notes") == CommandResult { stdout }
+  })
+}
