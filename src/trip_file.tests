@@ -101,3 +101,40 @@ test "a damaged file is read or refused, and never panics" (position: u16, new_b
   if new_byte is some(byte) { bytes[at] = byte } else { bytes.truncate(at) }
   _ = parse(bytes, LotNotes()) catch _ { return }
 }
+
+// What a dock's hours and then a note's are read as when they're written so, or the complaint.
+fn read_everywhere(written: Str) -> List<Text> {
+  [dock_hours(written) catch e { "{e}" }, noted_hours(written) catch e { "{e}" }]
+}
+
+fn dock_hours(written: Str) -> Text {
+  trip = parse(sample.replace("09:00", "Mon 09:00").replace("13:00-15:00", written), LotNotes())
+  :dock(dock) = trip.route[2].site else panic("the sample ends at a dock")
+  "{dock.open[1]}"
+}
+
+fn noted_hours(written: Str) -> Text { "{lot_notes.parse("lot,full\nLot,{written}\n")[0].full}" }
+
+fn clock(minutes: Int, hour_digits: Int) -> Text {
+  "{(minutes / 60).zero_pad(hour_digits)}:{(minutes % 60).zero_pad(2)}"
+}
+
+test "a period means what it says on the 24-hour clock, unless it may be a day's 12-hour times" {
+  set_time_limit(120s)
+  (start_digits, end_digits) = (each(1, 2), each(1, 2))
+  days = each("", "Mon-Fri ")
+  times = List.filled_by(24, hour => hour * 60).flat_map(time => [time, time + 1, time + 59])
+  for start in times {
+    for end in times.filter(time => time != start) {
+      written = "{days}{clock(start, start_digits)}-{clock(end, end_digits)}"
+      [at_dock, in_note] = read_everywhere(written) else panic("there are two")
+      if start < 13 * 60 and 0 < end < min(start, 10 * 60) and end_digits == 1 {
+        expect at_dock.starts_with(`"route[1].open[1]": `) and at_dock.contains("24-hour")
+        expect in_note.ends_with("on line 2") and in_note.contains("24-hour")
+      } else {
+        meant = "{days}{clock(start, 2)}-{clock(if end == 0 { 24 * 60 } else { end }, 2)}"
+        expect (at_dock, in_note) == (meant, meant)
+      }
+    }
+  }
+}
