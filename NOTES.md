@@ -29,6 +29,7 @@
 - `used` gives `shift`, `driving` and `driving_since_break` all together, or none of them beside `weekly`. `used.weekly` may be less than `used.shift`, or already past the limit.
 - Every stay of `restart_length` is marked as a restart, even one that the week didn't need. Without a weekly limit, none is.
 - When limits tie for a margin or a fault, the first of these is named: driving, shift, between breaks, weekly.
+- A period that looks like 12-hour times, such as `4:00-2:00`, stops the run in another column of the notes too, as any period there does.
 - One space follows a day or a range of days. A range may run past Sunday, as `Fri-Mon` does. `Mon-Sun` still counts as having days.
 - `day 1` is the day of `departs`, whichever weekday that is.
 - Among plans that arrive first, one with the fewest stops is chosen, and leaving late counts as a stop. A margin may be 0:00. Sleeping in starts from that plan, even if another would let me sleep longer.
@@ -49,6 +50,7 @@
 - **The docks before the last don't count as arrivals,** and have no due dates. A plan may serve one later than a valid old itinerary does, even a day later, if that makes the last arrival earlier or saves a stop. A line under the verdict says so.
 - **A note that matches no lot on the route is ignored without a word,** since pooled notes cover other routes too. So is a misspelled one, such as "Lowe's" for "Love's", and a plan may then park at that lot while it's full.
 - **A note is one line.** A cell that holds a line break, LF or CR, stops the run, even if it's an honest remark. A quoted cell on one line may hold commas and quotes.
+- **A period that looks like 12-hour times stops the run.** That's one that starts before 13:00, runs past midnight, and writes its end's hour with one digit, as `8:00-5:00` does.
 - **A plan may rest at the start whatever the notes say,** since the truck already has its space there.
 - **A plan keeps no cushion,** so it may pull into a lot in the minute that it clears. The margin then says how long until the lot fills again, and not that a minute earlier it was full.
 - **The only limits** are driving in a shift, the shift's length, driving between breaks, a break's length, a rest's length and, if it's given, the weekly limit with a restart's length. A rest can't be split.

@@ -49,6 +49,8 @@ The old planner gets each dock's hours with the days left off, and isn't told of
 ## The input
 Lengths are written `H:MM`, up to 9999:59. Hours such as `18:00-05:00` repeat every day unless they begin with days, and include their start but not their end. Give every time on the same clock.
 
+Times are on the 24-hour clock. A period is bad input, in a dock's hours or in a note, if it starts before 13:00, runs past midnight and writes its end's hour with one digit, as `8:00-5:00` does. Write `8:00-17:00`, or `8:00-05:00` if it does run all night. `18:00-5:00`, `6:00-10:00` and `8:00-0:00` are fine. **Other 12-hour times can't be told from 24-hour ones,** so `1:00-5:00` is read as the early morning, and `08:00-05:00` and `11:00-10:00` run all night.
+
 The first file is the trip, like [examples/trip.json](examples/trip.json).
 
 | Field | Meaning |

@@ -112,13 +112,31 @@ pub Period is Shown {
   }
 }
 
-pub Period is FromText {
-  misfit = "must be two different times of day, such as 18:00-05:00 or 00:00-24:00, after any days, such as Sat or Mon-Fri"
+// Reads "18:00-05:00" or "Sat 8:00-12:00" on the 24-hour clock.
+pub fn Period.read(text: Str) -> Period? {
+  (days, some(hours)) = text.cut(' ') else return read_hours(text)
+  Period { ..try read_hours(hours), days: try read_days(days) }
+}
 
-  fn read(text: Str) -> Period? {
-    (days, some(hours)) = text.cut(' ') else return read_hours(text)
-    Period { ..try read_hours(hours), days: try read_days(days) }
-  }
+// Whoever writes 8:00-5:00 most likely means five in the afternoon, and not all night.
+fn looks_like_12_hour(text: Str) -> Bool {
+  (_, some(end)) = text.cut_last('-') else return false
+  end.size == "H:MM".size
+    and Period.read(text) is some(period)
+    and period.start < 13 * 60
+    and period.start + period.length > day
+}
+
+pub type PeriodText = Text
+  where not looks_like_12_hour(it),
+    "looks like 12-hour times, but times are on the 24-hour clock (write 8:00-17:00 for a day's hours, or 8:00-05:00 for hours that do run past midnight)"
+
+// Every file's periods are read through PeriodText, whatever its format.
+pub Period is StandIn {
+  rejection = "must be two different times of day, such as 18:00-05:00 or 00:00-24:00, after any days, such as Sat or Mon-Fri"
+
+  fn stand_in(self) -> PeriodText { "{self}" }
+  fn from_stand_in(take text: PeriodText) -> Period? { Period.read(text) }
 }
 
 fn read_hours(text: Str) -> Period? {

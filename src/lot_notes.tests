@@ -152,6 +152,10 @@ test "a period in any cell is read as a note's, or its line is refused" (period:
   expect row > 0 and column == 2 and notes[row - 1].full == period
 }
 
+test "a period in another column is refused even if it's on a 12-hour clock" {
+  expect parse(notes_with("4:00-2:00", 1, 3)) fails HiddenNote.stray_period(3)
+}
+
 test "a remark or a heading that only mentions hours is ignored" (period: Period) {
   remark = each("diner open {period}", "{period} diner", "{period}?")
   expect parse(notes_with(remark, each(0..3), each(0, 3))) == parse(notes_with("", 0, 0))

@@ -130,7 +130,10 @@ def length(minutes):
 
 def period(hours):
     days = "-".join(WEEKDAYS[at] for at in dict.fromkeys(hours[2:]))
-    return f"{days} {length(hours[0])}-{length(hours[1])}".strip()
+    start, end = hours[:2]
+    # An end with one digit is refused where the times may be on a 12-hour clock.
+    width = len("HH:MM") if 0 < end < start < 13 * 60 else 0
+    return f"{days} {length(start)}-{length(end).zfill(width)}".strip()
 
 
 def trip_json(trip):
