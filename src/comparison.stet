@@ -45,6 +45,12 @@ pub fn compare(trip: Trip) -> Comparison {
     result.new_plan is :found(ours) and is_no_later(ours, theirs)
   }
 
+  // Before any sleeping in, a dock is only served later than that to arrive earlier or save a stop.
+  claim if not trip.sleep_in and result.old_plan is :valid(theirs) {
+    (result.new_plan is :found(ours) and rank(ours) < rank(theirs))
+      or every delay: Delay { not is_served_later(trip, result, delay) }
+  }
+
   // A valid one's duty clock is right, and the margins that are printed come from that.
   claim if result.new_plan is :found(itinerary) { keeps_clock(trip, itinerary.visits) }
   claim if result.old_plan is :valid(itinerary) { keeps_clock(trip, itinerary.visits) }

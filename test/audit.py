@@ -299,6 +299,11 @@ def delay_rows(trip, old, new):
     ]
 
 
+def rank(trip, stops):
+    """Returns the arrival, and the number of stops."""
+    return follow(trip, stops)[1], sum(stay > 0 for stay in stops.values())
+
+
 def new_stops_in(printed):
     new_part = printed.split("NEW PLAN\n")[1]
     stays = re.findall(r"(\d+):(\d\d)  resting at (.+?)(?: \(restart\))?\n", new_part)
@@ -346,6 +351,8 @@ def audit(trip, rng):
         new_rows, verdict = [[refusal[0]]], "There's no valid itinerary for this trip."
     else:
         new_stops = new_stops_in(earliest)
+        if is_old_valid and delay_rows(trip, stops, new_stops):
+            assert rank(trip, new_stops) < rank(trip, stops), "a dock is put off for no gain"
         if trip.sleep_in:
             new_stops = slept_in(trip, new_stops, old_arrival if is_old_valid else math.inf)
         new_rows, arrival, is_valid = follow(trip, new_stops)
