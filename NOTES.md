@@ -14,10 +14,11 @@
 8. When both plans are valid, I'm told of every dock whose work the new one starts later, even by a minute, and of no other.
 9. A valid plan never says that I'm past a limit.
 10. No plan has me drive with more than my weekly limit on duty since my last restart.
-11. A trip with no weekly limit, and no days in it or its notes, gets the answer that it got before there were either, as fast.
+11. A trip with no weekly limit, and no days in it or its notes, gets the answer that it would get if the program had neither, as fast.
 12. Sleeping in never changes when work starts at any dock.
-13. A trip that doesn't ask to sleep in gets the answer that it got before it could, as fast.
+13. A trip that doesn't ask to sleep in gets the answer that it would get if it couldn't, as fast.
 14. Each line of notes under the header is blank or is read as one note, or else the run stops.
+15. Before any sleeping in, no dock is served later than in a valid old itinerary, unless the new one arrives earlier or has fewer stops.
 
 ## Other rules that a user would notice
 - A truck that got into a lot before it filled may stay through the full hours. Any truck may drive past a full lot.
@@ -48,6 +49,7 @@
 - **The old planner gets 10 seconds.** It gets each dock's hours with the days left off, and isn't told of the weekly limit. Its stops are followed through the real week, and judged as the new plan's are.
 - **Arrival is at the last dock's gate.** An earlier arrival never makes the unloading later. A dock's `max_wait` keeps a plan from spending the night at its gate.
 - **The docks before the last don't count as arrivals,** and have no due dates. A plan may serve one later than a valid old itinerary does, even a day later, if that makes the last arrival earlier or saves a stop. A line under the verdict says so.
+- **A tie never puts off a delivery that a valid old itinerary makes sooner.** If that one arrives at the same time with as many stops, and the plan that was found would start any dock's work later, the new plan takes the old one's stops. That's judged before any sleeping in. No other tie looks at the earlier docks.
 - **A note that matches no lot on the route is ignored without a word,** since pooled notes cover other routes too. So is a misspelled one, such as "Lowe's" for "Love's", and a plan may then park at that lot while it's full.
 - **A note is one line.** A cell that holds a line break, LF or CR, stops the run, even if it's an honest remark. A quoted cell on one line may hold commas and quotes.
 - **A period that looks like 12-hour times stops the run.** That's one that starts before 13:00, runs past midnight, and writes its end's hour with one digit, as `8:00-5:00` does.

@@ -22,7 +22,9 @@ That prints [examples/plans.txt](examples/plans.txt). The old planner parks at a
 
 A driver who is out of hours may still use a lot or a dock that's 0:00 away. The margin there reads `none left under the shift limit`, or whichever limit it is.
 
-The last dock decides which plan is best, so the new one may serve an earlier dock later. When both plans are valid, each such dock has a line under the verdict:
+The best plan is the one that reaches the last dock first, and then the one with the fewest stops. So the new one may serve an earlier dock later than a valid old one, but only if it arrives earlier or has fewer stops. If the two tie on both, and it would start any dock's work later, it takes the old one's stops. That's judged before any sleeping in. **A tie with no valid old plan promises nothing about the earlier docks.**
+
+When both plans are valid, each dock that's served later has a line under the verdict:
 
     The new plan starts work at Mill 10:00 later than the old one.
 
@@ -103,7 +105,7 @@ The proofs are about the trip and the notes as the program has read them, and th
 - **Printing the plans,** with their times, margins and verdict.
 - **Finishing,** without a panic and in good time.
 
-To arrive is to reach the last dock's gate. Nothing is promised about how early any other dock is served.
+To arrive is to reach the last dock's gate. Unless the old itinerary is valid, nothing is promised about how early any other dock is served.
 
 **Proved, for every trip:**
 - An itinerary is called valid exactly when it keeps all of these rules, which src/safety.stet states without using the duty clock:
@@ -114,6 +116,7 @@ To arrive is to reach the last dock's gate. Nothing is promised about how early 
 - If any choice of stops is valid, there's a new itinerary. Without `sleep_in`, no valid choice arrives earlier, or at the same time with fewer stops. A stop may be any whole number of minutes, up to a week more than 9999:59.
 - `sleep_in` changes only the stay that [Sleeping in](#sleeping-in) names, and never changes when work starts at any dock. That stay grows as much as it can while the itinerary stays valid, and arrives no later than a valid old one.
 - If the old itinerary is valid, there's a new one that arrives no later, and starts the last dock's work no later, with or without `sleep_in`.
+- Before any sleeping in, no dock's work starts later than in a valid old itinerary, unless the new one arrives earlier or has fewer stops. The new one takes the old one's stops in just the ties that would break this, and is otherwise the one that the search found.
 - If both are valid, the docks that are listed as later are exactly those whose work starts later in the new one, each once, in route order and by the right number of minutes. Otherwise none is listed.
 - No driving margin in a valid itinerary is past a limit. A margin's minutes, and the limit that it names, are only tested.
 - Every file of notes on the command line is read. Each lot after the start is full in just the hours that its notes give, from all of those files.
@@ -126,11 +129,11 @@ To arrive is to reach the last dock's gate. Nothing is promised about how early 
 
 | What | How |
 |-|-|
-| The printed logs, margins, totals, arrival lines, faults, verdict and lines on later docks | test/audit.py works out each line from the rules and the new plan's stops. It checks the built program on 1,000 random trips, of which 400 have days or a weekly limit, on 300 more that sleep in, and on two routes of 2,000 places, with the notes spread over three files |
+| The printed logs, margins, totals, arrival lines, faults, verdict and lines on later docks | test/audit.py works out each line from the rules and the new plan's stops. It checks the built program on 1,000 random trips, of which 400 have days or a weekly limit, on 300 more that sleep in, on 200 where plans often tie, and on two routes of 2,000 places, with the notes spread over three files |
 | The Python planner, and the call to it | The same audit, which finds the old plan's stops by itself, and planners that fail, crash or hang, swapped into the built program |
 | Reading the trip and the notes, and matching names | The same audit, examples of good and bad input, damaged trip files, and names with each of Unicode's punctuation marks, letters, digits and symbols |
-| That a trip with no days and no weekly limit gets the answer that it did before there were any | The examples and the audit that it had then |
-| That a trip that doesn't ask to sleep in gets the answer that it did before it could | The examples and the audit that it had then |
+| That days and the weekly limit change nothing for a trip that has neither | The examples and the audit's trips from before there were any |
+| That sleeping in changes nothing for a trip that doesn't ask for it | The examples and the audit's trips from before it could |
 | That 100 places with days and a weekly limit take a few seconds at most | test/long_week.py times and audits six such routes |
 | That an impossible trip names the first place that can't be reached | Examples |
 

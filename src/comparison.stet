@@ -30,10 +30,10 @@ pub fn compare(trip: Trip) -> Comparison {
   // A driver who sleeps in starts from the plan that's given to one who doesn't, and reaches the
   // last gate as late as the rules allow. No dock's work moves.
   claim if trip.sleep_in and result.new_plan is :found(ours) {
-    find_new_plan(trip) is :found(earliest)
+    break_tie(trip, find_new_plan(trip), result.old_plan) is :found(earliest)
       and sleep_in.is_latest(trip, earliest.visits, ours.visits, result.old_plan.deadline())
   } else {
-    result.new_plan == find_new_plan(trip)
+    result.new_plan == break_tie(trip, find_new_plan(trip), result.old_plan)
   }
 
   // The old one is called valid exactly when it keeps them too.
@@ -56,7 +56,7 @@ pub fn compare(trip: Trip) -> Comparison {
   claim if result.old_plan is :valid(itinerary) { keeps_clock(trip, itinerary.visits) }
 
   old_plan = judge_old_plan(trip)
-  var new_plan = earlier_of(find_new_plan(trip), old_plan)
+  var new_plan = break_tie(trip, earlier_of(find_new_plan(trip), old_plan), old_plan)
   if trip.sleep_in and new_plan is :found(earliest) {
     new_plan = :found(sleep_in.later_plan(trip, earliest, old_plan.deadline()))
   }
@@ -137,6 +137,28 @@ fn earlier_of(take new_plan: NewPlan, old_plan: OldPlan) -> NewPlan {
   :valid(theirs) = old_plan else return new_plan
   if new_plan is :found(ours) and ours.arrival() <= theirs.arrival() { return new_plan }
   :found(theirs)
+}
+
+// The new plan takes the stops of a valid old one that's as good, if it would serve any dock later.
+fn break_tie(trip: Trip, new_plan: NewPlan, old_plan: OldPlan) -> NewPlan {
+  claim if new_plan is :found(ours)
+      and old_plan is :valid(theirs)
+      and rank(ours) == rank(theirs)
+      and any delay: Delay {
+        is_served_later(trip, Comparison { old_plan, new_plan }, delay)
+      } {
+    result == :found(theirs)
+  } else {
+    result == new_plan
+  }
+
+  (:found(ours), :valid(theirs)) = (new_plan, old_plan) else return new_plan
+  is_tie = ours.arrival() == theirs.arrival() and ours.stop_count() == theirs.stop_count()
+  if is_tie and not Comparison { old_plan, new_plan }.delays(trip).is_empty() {
+    return :found(theirs)
+  }
+
+  new_plan
 }
 
 // The new plan starts work at this place on the route so many minutes after the old one.

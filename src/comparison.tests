@@ -30,6 +30,29 @@ test "a valid old itinerary stands in for a worse one, or for none" {
   expect earlier_of(worse, :valid(theirs)) == :found(theirs)
 }
 
+test "a tie goes to a valid old itinerary just when the new one serves a dock later" {
+  // Every one of these plans starts the second dock's work at 12:00.
+  route = [lot("1:00"), dock("1:00"), lot("0:30"), dock("0:30", "12:00-13:00"), lot("0:00")]
+  trip = trip_at("06:00", route + [dock("1:00")])
+  theirs = Itinerary.follow(trip, [0, 30, 0, 0, 0, 1, 0])
+  (rests, gives_way) = each<(List<Stay>, Bool)>(
+    ([0, 31, 0, 0, 0, 1, 0], true),
+    ([31, 0, 0, 0, 0, 1, 0], true),   // Leaving late is a stop.
+    ([30, 0, 0, 0, 0, 1, 0], false),  // No dock is later.
+    ([0, 0, 0, 40, 0, 1, 0], false),  // The first dock is earlier.
+    ([0, 31, 0, 9, 0, 0, 0], false),  // It arrives earlier.
+  )
+
+  ours = Itinerary.follow(trip, rests)
+  expect break_tie(trip, :found(ours), :valid(theirs))
+    == :found(if gives_way { theirs } else { ours })
+
+  with_another_stop = Itinerary.follow(trip, [0, 30, 0, 5, 0, 1, 0])
+  expect break_tie(trip, :found(ours), :valid(with_another_stop)) == :found(ours)
+  expect break_tie(trip, :found(ours), :faulty(theirs, 1, :lot_is_full)) == :found(ours)
+}
+
+// None of these trips has a tie that goes to the old one.
 test "the search never needs the old itinerary" {
   set_time_limit(120s)
   for seed in 0..300 {

@@ -104,6 +104,9 @@ pub fn Itinerary.follow(trip: Trip, rests: [Stay]) -> Itinerary {
 // When the truck reaches the last dock's gate.
 pub fn Itinerary.arrival(self) -> Time { @visits[@visits.size - 1].arrives() }
 
+// Leaving late counts as a stop.
+pub fn Itinerary.stop_count(self) -> Size { @visits.count(visit => visit.resting > 0) }
+
 // The first fault and its place on the route. An itinerary is valid if it has none.
 pub fn Itinerary.first_fault(self, trip: Trip) -> (Size, Fault)? {
   proved require keeps_clock(trip, @visits)

@@ -16,8 +16,9 @@ def slack_round(rng, hour):
             opens = rng.randrange(18 * hour)
             hours = [(opens, opens + 6 * hour)]
             route.append(Place(name, rng.randint(0, 2 * hour), hours, True, hour))
-    route.append(Place("Store", hour, [(0, 24 * hour)], True, hour))
-    limits = replace(trip.limits, driving_between_breaks=8 * hour)
+        route.append(Place(f"Curb {at}", 0, []))
+    route.append(Place("Store", rng.randint(1, 6 * hour), [(0, 24 * hour)], True, hour))
+    limits = replace(trip.limits, shift=14 * hour, driving_between_breaks=8 * hour)
     return replace(trip, route=route, limits=limits, sleep_in=rng.random() < 0.25)
 
 
