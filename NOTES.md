@@ -1,7 +1,7 @@
 # Notes
 
 ## Open questions about the spec
-- **May sleeping in arrive later than a valid old itinerary?** The ticket on `sleep_in` moves as much of the wait as possible, but SPEC.md and rule 4 say that arrival is never later than a valid old itinerary's, and the ticket doesn't lift that. So the rule is kept: when the old plan is valid and waits at the last gate too, I sleep in only until I'd arrive with it, which may be not at all, and still stand there for as long as it does. That's common: of 300 random long hauls planned by the week, 191 waited over four hours without `sleep_in` and 138 with it, and 114 of those 138 had a valid old plan. Lifting the rule would delay no work, but the verdict would need words for a later arrival.
+- **Should `4:00-2:00` in another column of the notes stop the run?** A cell is refused if it's just a period "as `full` would read it", and `full` refuses this one as 12-hour times. It stops the run too, since ignoring it could lose a note.
 
 ## Rules that must always hold
 1. A plan never has me drive past the limits that I gave, or cut a break, a rest or a restart short.
@@ -30,7 +30,6 @@
 - `used` gives `shift`, `driving` and `driving_since_break` all together, or none of them beside `weekly`. `used.weekly` may be less than `used.shift`, or already past the limit.
 - Every stay of `restart_length` is marked as a restart, even one that the week didn't need. Without a weekly limit, none is.
 - When limits tie for a margin or a fault, the first of these is named: driving, shift, between breaks, weekly.
-- A period that looks like 12-hour times, such as `4:00-2:00`, stops the run in another column of the notes too, as any period there does.
 - One space follows a day or a range of days. A range may run past Sunday, as `Fri-Mon` does. `Mon-Sun` still counts as having days.
 - `day 1` is the day of `departs`, whichever weekday that is.
 - Among plans that arrive first, one with the fewest stops is chosen, and leaving late counts as a stop. A margin may be 0:00. Sleeping in starts from that plan, even if another would let me sleep longer.
@@ -50,6 +49,7 @@
 - **Arrival is at the last dock's gate.** An earlier arrival never makes the unloading later. A dock's `max_wait` keeps a plan from spending the night at its gate.
 - **The docks before the last don't count as arrivals,** and have no due dates. A plan may serve one later than a valid old itinerary does, even a day later, if that makes the last arrival earlier or saves a stop. A line under the verdict says so.
 - **A tie never puts off a delivery that a valid old itinerary makes sooner.** If that one arrives at the same time with as many stops, and the plan that was found would start any dock's work later, the new plan takes the old one's stops. That's judged before any sleeping in. No other tie looks at the earlier docks.
+- **Sleeping in never arrives later than a valid old plan.** When that plan waits at the last gate too, I sleep in only until I'd arrive with it, which may be not at all.
 - **A note that matches no lot on the route is ignored without a word,** since pooled notes cover other routes too. So is a misspelled one, such as "Lowe's" for "Love's", and a plan may then park at that lot while it's full.
 - **A note is one line.** A cell that holds a line break, LF or CR, stops the run, even if it's an honest remark. A quoted cell on one line may hold commas and quotes.
 - **A period that looks like 12-hour times stops the run.** That's one that starts before 13:00, runs past midnight, and writes its end's hour with one digit, as `8:00-5:00` does.

@@ -131,7 +131,7 @@ To arrive is to reach the last dock's gate. Unless the old itinerary is valid, n
 |-|-|
 | The printed logs, margins, totals, arrival lines, faults, verdict and lines on later docks | test/audit.py works out each line from the rules and the new plan's stops. It checks the built program on 1,000 random trips, of which 400 have days or a weekly limit, on 300 more that sleep in, on 200 where plans often tie, and on two routes of 2,000 places, with the notes spread over three files |
 | The Python planner, and the call to it | The same audit, which finds the old plan's stops by itself, and planners that fail, crash or hang, swapped into the built program |
-| Reading the trip and the notes, and matching names | The same audit, examples of good and bad input, damaged trip files, and names with each of Unicode's punctuation marks, letters, digits and symbols |
+| Reading the trip and the notes, and matching names | The same audit, examples of good and bad input, damaged trip files, 24,000 files of notes with ditto marks, periods in every cell and at every hour, and names with each of Unicode's punctuation marks, letters, digits and symbols |
 | That days and the weekly limit change nothing for a trip that has neither | The examples and the audit's trips from before there were any |
 | That sleeping in changes nothing for a trip that doesn't ask for it | The examples and the audit's trips from before it could |
 | That 100 places with days and a weekly limit take a few seconds at most | test/long_week.py times and audits six such routes |
