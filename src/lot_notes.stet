@@ -72,7 +72,11 @@ pub HiddenNote is Shown {
 // What `trim_cells` removes before a cell is decoded.
 const padding = ascii_set(" \t")
 
-fn is_period(cell: Str) -> Bool { Period.read(cell.trim_chars(padding)) is not none }
+// Counting colons first spares most rows from being read twice.
+fn has_more_periods(row: [Text], most: Int) -> Bool {
+  row.count(cell => cell.has(':')) > most
+    and row.count(cell => Period.read(cell.trim_chars(padding)) is not none) > most
+}
 
 // CSV reads all that's between two stray quotes, such as ditto marks, as one cell. That may take in
 // other notes, so each row has to be one line. Decoding takes one period from each row under the
@@ -90,10 +94,7 @@ fn refuse_hidden_notes(text: Str) {
       fail HiddenNote.line_break(rows.line)
     }
 
-    if rows.row.count(cell => is_period(cell)) > most_periods {
-      fail HiddenNote.stray_period(rows.line)
-    }
-
+    if has_more_periods(rows.row, most_periods) { fail HiddenNote.stray_period(rows.line) }
     most_periods = 1
   }
 }
