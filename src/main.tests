@@ -4,10 +4,17 @@ import server/scenarios { CommandResult, run_command, start_command, write_file 
 const example_trip: Str = embed "../examples/trip.json"
 const example_notes: Str = embed "../examples/lots.csv"
 const example_plans: Str = embed "../examples/plans.txt"
+const reports = embed "../test/reports/"
 
 fn with_tool(scene: fn()) {
   files = [("trip", example_trip), ("notes", example_notes)]
   scenarios.run(main, autostart: false, files: files.map(x => (x.0, x.1.bytes)), scene)
+}
+
+// A run that prints all of test/reports/NAME.txt, and nothing else.
+fn report(name: Str, exit_code: Int = 0) -> CommandResult {
+  (_, bytes) = reports.first_where(file => file.0 == "{name}.txt") else panic("no such report")
+  CommandResult { exit_code, stdout: bytes.utf8_lossy() }
 }
 
 test "the example makes the morning delivery that the old planner misses" with scenarios {
@@ -27,18 +34,7 @@ test "with no notes, both plans are valid" with scenarios {
 test "an impossible trip exits with 1" with scenarios {
   with_tool(() => {
     write_file("far", example_trip.replace("1:45", "8:01"))
-    stdout = """
-      OLD PLAN
-      None: it's stranded at Platte Fuel.
-
-      NEW PLAN
-      None: no choice of stops gets to Big Oak within the limits and the hours.
-
-      There's no valid itinerary for this trip.
-
-      """
-
-    expect run_command("far") == CommandResult { exit_code: 1, stdout }
+    expect run_command("far") == report("impossible_example", exit_code: 1)
   })
 }
 
@@ -171,10 +167,6 @@ fn trip_json(
     """
 }
 
-fn both_plans_are(plan: Str) -> Text {
-  "OLD PLAN\n{plan}\n\nNEW PLAN\n{plan}\n\nBoth plans are valid, and arrive at the same time.\n"
-}
-
 test "a note counts when it leaves out its lot's punctuation" with scenarios {
   with_tool(() => {
     route = [
@@ -185,43 +177,7 @@ test "a note counts when it leaves out its lot's punctuation" with scenarios {
 
     write_file("trip", trip_json("09:00", route, between_breaks: "11:00"))
     write_file("notes", "lot,full\nLoves 12,18:00-05:00\n")
-    stdout = """
-      OLD PLAN
-      NOT VALID: it parks at Love's #12 when that's listed as full.
-      Arrives at Sidney Foods on day 2 08:00. Work starts on day 2 08:00.
-
-      From           For  Doing
-      day 1 09:00  10:00  driving to Love's #12
-      day 1 19:00  10:00  resting at Love's #12
-      day 2 05:00   3:00  driving to Sidney Foods
-      day 2 08:00   1:30  working at Sidney Foods
-
-      Stop          Arrives      Driving margin             Margin at the stop
-      Love's #12    day 1 19:00  1:00 to the driving limit  lot is FULL
-      Sidney Foods  day 2 08:00  8:00 to the driving limit  dock closes in 4:00
-
-      In all: 13:00 driving + 1:30 working + 0:00 waiting + 10:00 resting = 24:30
-
-      NEW PLAN
-      Arrives at Sidney Foods on day 2 08:00. Work starts on day 2 08:00.
-
-      From           For  Doing
-      day 1 09:00   7:00  driving to Cedar Rest Area
-      day 1 16:00  10:00  resting at Cedar Rest Area
-      day 2 02:00   6:00  driving to Sidney Foods
-      day 2 08:00   1:30  working at Sidney Foods
-
-      Stop             Arrives      Driving margin             Margin at the stop
-      Cedar Rest Area  day 1 16:00  4:00 to the driving limit  no notes on this lot
-      Sidney Foods     day 2 08:00  5:00 to the driving limit  dock closes in 4:00
-
-      In all: 13:00 driving + 1:30 working + 0:00 waiting + 10:00 resting = 24:30
-
-      Only the new plan is valid.
-
-      """
-
-    expect run_command("trip notes") == CommandResult { stdout }
+    expect run_command("trip notes") == report("note_without_punctuation")
   })
 }
 
@@ -234,23 +190,7 @@ test "notes are pooled however they punctuate a name" with scenarios {
 
     write_file("trip", trip_json("09:00", route, between_breaks: "11:00"))
     write_file("notes", "lot,full\nSt Paul I80,21:00-05:00\n\"st. paul, i-80\",19:30-20:00\n")
-    plan = """
-      Arrives at Sidney Foods on day 2 08:00. Work starts on day 2 08:00.
-
-      From           For  Doing
-      day 1 09:00  10:00  driving to St. Paul (I-80)
-      day 1 19:00  10:00  resting at St. Paul (I-80)
-      day 2 05:00   3:00  driving to Sidney Foods
-      day 2 08:00   1:30  working at Sidney Foods
-
-      Stop             Arrives      Driving margin             Margin at the stop
-      St. Paul (I-80)  day 1 19:00  1:00 to the driving limit  lot fills in 0:30
-      Sidney Foods     day 2 08:00  8:00 to the driving limit  dock closes in 4:00
-
-      In all: 13:00 driving + 1:30 working + 0:00 waiting + 10:00 resting = 24:30
-      """
-
-    expect run_command("trip notes") == CommandResult { stdout: both_plans_are(plan) }
+    expect run_command("trip notes") == report("notes_pooled")
   })
 }
 
@@ -266,23 +206,7 @@ test "a note with other letters or digits is on another lot" with scenarios {
       "notes",
       "lot,full\nLowe's #12,18:00-05:00\nLove's #21,18:00-05:00\nLove's,18:00-05:00\n",
     )
-    plan = """
-      Arrives at Sidney Foods on day 2 08:00. Work starts on day 2 08:00.
-
-      From           For  Doing
-      day 1 09:00  10:00  driving to Love's #12
-      day 1 19:00  10:00  resting at Love's #12
-      day 2 05:00   3:00  driving to Sidney Foods
-      day 2 08:00   1:30  working at Sidney Foods
-
-      Stop          Arrives      Driving margin             Margin at the stop
-      Love's #12    day 1 19:00  1:00 to the driving limit  no notes on this lot
-      Sidney Foods  day 2 08:00  8:00 to the driving limit  dock closes in 4:00
-
-      In all: 13:00 driving + 1:30 working + 0:00 waiting + 10:00 resting = 24:30
-      """
-
-    expect run_command("trip notes") == CommandResult { stdout: both_plans_are(plan) }
+    expect run_command("trip notes") == report("notes_on_other_lots")
   })
 }
 
@@ -296,52 +220,7 @@ test "the verdict tells of a dock that the new plan serves later" with scenarios
     ]
 
     write_file("trip", trip_json("06:00", route))
-    stdout = """
-      OLD PLAN
-      Arrives at Store on day 2 06:30. Work starts on day 2 06:30.
-
-      From           For  Doing
-      day 1 06:00   7:00  driving to Ash
-      day 1 13:00   0:30  resting at Ash
-      day 1 13:30   1:00  driving to Mill
-      day 1 14:30   1:00  working at Mill
-      day 1 15:30   2:00  driving to Birch
-      day 1 17:30  10:00  resting at Birch
-      day 2 03:30   3:00  driving to Store
-      day 2 06:30   1:00  working at Store
-
-      Stop   Arrives      Driving margin                    Margin at the stop
-      Ash    day 1 13:00  1:00 to the limit between breaks  no notes on this lot
-      Mill   day 1 14:30  3:00 to the driving limit         dock is always open
-      Birch  day 1 17:30  1:00 to the driving limit         no notes on this lot
-      Store  day 2 06:30  5:00 to the limit between breaks  dock closes in 5:30
-
-      In all: 13:00 driving + 2:00 working + 0:00 waiting + 10:30 resting = 25:30
-
-      NEW PLAN
-      Arrives at Store on day 2 06:00. Work starts on day 2 06:00.
-
-      From           For  Doing
-      day 1 06:00   7:00  driving to Ash
-      day 1 13:00  10:00  resting at Ash
-      day 1 23:00   1:00  driving to Mill
-      day 2 00:00   1:00  working at Mill
-      day 2 01:00   5:00  driving to Store
-      day 2 06:00   1:00  working at Store
-
-      Stop   Arrives      Driving margin                    Margin at the stop
-      Ash    day 1 13:00  1:00 to the limit between breaks  no notes on this lot
-      Mill   day 2 00:00  7:00 to the limit between breaks  dock is always open
-      Store  day 2 06:00  2:00 to the limit between breaks  dock closes in 6:00
-
-      In all: 13:00 driving + 2:00 working + 0:00 waiting + 10:00 resting = 25:00
-
-      Both plans are valid. The new one arrives 0:30 earlier.
-      The new plan starts work at Mill 9:30 later than the old one.
-
-      """
-
-    expect run_command("trip") == CommandResult { stdout }
+    expect run_command("trip") == report("one_dock_later")
   })
 }
 
@@ -357,65 +236,7 @@ test "each dock that's served later has a line, in route order" with scenarios {
     ]
 
     write_file("trip", trip_json("05:00", route))
-    stdout = """
-      OLD PLAN
-      Arrives at Store on day 2 07:30. Work starts on day 2 07:30.
-
-      From           For  Doing
-      day 1 05:00   1:00  driving to Shipper
-      day 1 06:00   1:00  working at Shipper
-      day 1 07:00   6:00  driving to Ash
-      day 1 13:00   0:30  resting at Ash
-      day 1 13:30   1:00  driving to Mill
-      day 1 14:30   1:00  working at Mill
-      day 1 15:30   1:00  driving to Cannery
-      day 1 16:30   1:00  working at Cannery
-      day 1 17:30   1:00  driving to Birch
-      day 1 18:30  10:00  resting at Birch
-      day 2 04:30   3:00  driving to Store
-      day 2 07:30   1:00  working at Store
-
-      Stop     Arrives      Driving margin                    Margin at the stop
-      Shipper  day 1 06:00  7:00 to the limit between breaks  dock closes in 6:00
-      Ash      day 1 13:00  1:00 to the limit between breaks  no notes on this lot
-      Mill     day 1 14:30  3:00 to the driving limit         dock closes in 1:30
-      Cannery  day 1 16:30  2:00 to the driving limit         dock is always open
-      Birch    day 1 18:30  0:30 to the shift limit           no notes on this lot
-      Store    day 2 07:30  5:00 to the limit between breaks  dock closes in 4:30
-
-      In all: 13:00 driving + 4:00 working + 0:00 waiting + 10:30 resting = 27:30
-
-      NEW PLAN
-      Arrives at Store on day 2 07:30. Work starts on day 2 07:30.
-
-      From           For  Doing
-      day 1 05:00   1:00  driving to Shipper
-      day 1 06:00   1:00  working at Shipper
-      day 1 07:00   6:00  driving to Ash
-      day 1 13:00  10:30  resting at Ash
-      day 1 23:30   1:00  driving to Mill
-      day 2 00:30   1:00  working at Mill
-      day 2 01:30   1:00  driving to Cannery
-      day 2 02:30   1:00  working at Cannery
-      day 2 03:30   4:00  driving to Store
-      day 2 07:30   1:00  working at Store
-
-      Stop     Arrives      Driving margin                    Margin at the stop
-      Shipper  day 1 06:00  7:00 to the limit between breaks  dock closes in 6:00
-      Ash      day 1 13:00  1:00 to the limit between breaks  no notes on this lot
-      Mill     day 2 00:30  7:00 to the limit between breaks  dock closes in 15:30
-      Cannery  day 2 02:30  6:00 to the limit between breaks  dock is always open
-      Store    day 2 07:30  2:00 to the limit between breaks  dock closes in 4:30
-
-      In all: 13:00 driving + 4:00 working + 0:00 waiting + 10:30 resting = 27:30
-
-      Both plans are valid, and arrive at the same time.
-      The new plan starts work at Mill 10:00 later than the old one.
-      The new plan starts work at Cannery 10:00 later than the old one.
-
-      """
-
-    expect run_command("trip") == CommandResult { stdout }
+    expect run_command("trip") == report("two_docks_later")
   })
 }
 
@@ -430,52 +251,7 @@ test "no dock is compared with an old plan that isn't valid" with scenarios {
 
     write_file("trip", trip_json("06:00", route))
     write_file("notes", "lot,full\nBirch,17:00-05:00\n")
-    stdout = """
-      OLD PLAN
-      NOT VALID: it parks at Birch when that's listed as full.
-      Arrives at Store on day 2 06:30. Work starts on day 2 06:30.
-
-      From           For  Doing
-      day 1 06:00   7:00  driving to Ash
-      day 1 13:00   0:30  resting at Ash
-      day 1 13:30   1:00  driving to Mill
-      day 1 14:30   1:00  working at Mill
-      day 1 15:30   2:00  driving to Birch
-      day 1 17:30  10:00  resting at Birch
-      day 2 03:30   3:00  driving to Store
-      day 2 06:30   1:00  working at Store
-
-      Stop   Arrives      Driving margin                    Margin at the stop
-      Ash    day 1 13:00  1:00 to the limit between breaks  no notes on this lot
-      Mill   day 1 14:30  3:00 to the driving limit         dock is always open
-      Birch  day 1 17:30  1:00 to the driving limit         lot is FULL
-      Store  day 2 06:30  5:00 to the limit between breaks  dock closes in 5:30
-
-      In all: 13:00 driving + 2:00 working + 0:00 waiting + 10:30 resting = 25:30
-
-      NEW PLAN
-      Arrives at Store on day 2 06:00. Work starts on day 2 06:00.
-
-      From           For  Doing
-      day 1 06:00   7:00  driving to Ash
-      day 1 13:00  10:00  resting at Ash
-      day 1 23:00   1:00  driving to Mill
-      day 2 00:00   1:00  working at Mill
-      day 2 01:00   5:00  driving to Store
-      day 2 06:00   1:00  working at Store
-
-      Stop   Arrives      Driving margin                    Margin at the stop
-      Ash    day 1 13:00  1:00 to the limit between breaks  no notes on this lot
-      Mill   day 2 00:00  7:00 to the limit between breaks  dock is always open
-      Store  day 2 06:00  2:00 to the limit between breaks  dock closes in 6:00
-
-      In all: 13:00 driving + 2:00 working + 0:00 waiting + 10:00 resting = 25:00
-
-      Only the new plan is valid.
-
-      """
-
-    expect run_command("trip notes") == CommandResult { stdout }
+    expect run_command("trip notes") == report("old_plan_not_valid")
   })
 }
 
@@ -489,27 +265,7 @@ test "a lot beside the dock where the shift ran out has none left" with scenario
     ]
 
     write_file("trip", trip_json("06:00", route))
-    plan = """
-      Arrives at Store on day 2 09:00. Work starts on day 2 09:00.
-
-      From           For  Doing
-      day 1 06:00   4:00  driving to Mill
-      day 1 10:00  10:00  working at Mill
-      day 1 20:00   1:00  working at Mill annex
-      day 1 21:00  10:00  resting at Mill yard
-      day 2 07:00   2:00  driving to Store
-      day 2 09:00   1:00  working at Store
-
-      Stop        Arrives      Driving margin                    Margin at the stop
-      Mill        day 1 10:00  4:00 to the limit between breaks  dock closes in 8:00
-      Mill annex  day 1 20:00  0:00 to the shift limit           dock is always open
-      Mill yard   day 1 21:00  none left under the shift limit   no notes on this lot
-      Store       day 2 09:00  6:00 to the limit between breaks  dock closes in 9:00
-
-      In all: 6:00 driving + 12:00 working + 0:00 waiting + 10:00 resting = 28:00
-      """
-
-    expect run_command("trip") == CommandResult { stdout: both_plans_are(plan) }
+    expect run_command("trip") == report("shift_ends_at_dock")
   })
 }
 
@@ -519,19 +275,7 @@ test "a driver who starts out of hours at the dock has none left" with scenarios
 
     used = `, "used": {"shift": "9:00", "driving": "8:20", "driving_since_break": "8:20"}`
     write_file("trip", trip_json("10:00", route, more: used))
-    plan = """
-      Arrives at Store on day 1 10:00. Work starts on day 1 10:00.
-
-      From          For  Doing
-      day 1 10:00  1:00  working at Store
-
-      Stop   Arrives      Driving margin                            Margin at the stop
-      Store  day 1 10:00  none left under the limit between breaks  dock closes in 8:00
-
-      In all: 0:00 driving + 1:00 working + 0:00 waiting + 0:00 resting = 1:00
-      """
-
-    expect run_command("trip") == CommandResult { stdout: both_plans_are(plan) }
+    expect run_command("trip") == report("starts_out_of_hours")
   })
 }
 
@@ -546,50 +290,7 @@ test "the new plan restarts where the old one drives past the weekly limit" with
     used = `, "used": {"weekly": "4:00"}`
     write_file("trip", trip_json("06:00", route, more: used, weekly: "14:00"))
     write_file("notes", "lot,full\nCedar,12:00-22:00\nBig Oak,18:00-05:00\n")
-    stdout = """
-      OLD PLAN
-      NOT VALID: it parks at Cedar when that's listed as full.
-      Arrives at Sidney on day 2 09:30. Work starts on day 2 09:30.
-
-      From           For  Doing
-      day 1 06:00   7:00  driving to Cedar
-      day 1 13:00   0:30  resting at Cedar
-      day 1 13:30   3:00  driving to Big Oak
-      day 1 16:30  10:00  resting at Big Oak
-      day 2 02:30   7:00  driving to Sidney
-      day 2 09:30   1:00  working at Sidney
-
-      Stop     Arrives      Driving margin                    Margin at the stop
-      Cedar    day 1 13:00  1:00 to the limit between breaks  lot is FULL
-      Big Oak  day 1 16:30  0:00 to the weekly limit          lot fills in 1:30
-      Sidney   day 2 09:30  7:00 past the weekly limit        dock is always open
-
-      In all: 17:00 driving + 1:00 working + 0:00 waiting + 10:30 resting = 28:30
-
-      NEW PLAN
-      Arrives at Sidney on day 3 18:30. Work starts on day 3 18:30.
-
-      From           For  Doing
-      day 1 06:00   9:00  resting at Yard
-      day 1 15:00   7:00  driving to Cedar
-      day 1 22:00  34:00  resting at Cedar (restart)
-      day 3 08:00   3:00  driving to Big Oak
-      day 3 11:00   0:30  resting at Big Oak
-      day 3 11:30   7:00  driving to Sidney
-      day 3 18:30   1:00  working at Sidney
-
-      Stop     Arrives      Driving margin                    Margin at the stop
-      Cedar    day 1 22:00  1:00 to the limit between breaks  lot fills in 14:00
-      Big Oak  day 3 11:00  5:00 to the limit between breaks  lot fills in 7:00
-      Sidney   day 3 18:30  1:00 to the driving limit         dock is always open
-
-      In all: 17:00 driving + 1:00 working + 0:00 waiting + 43:30 resting = 61:30
-
-      Only the new plan is valid.
-
-      """
-
-    expect run_command("trip notes") == CommandResult { stdout }
+    expect run_command("trip notes") == report("restart_on_the_way")
   })
 }
 
@@ -602,45 +303,7 @@ test "the new plan leaves late, so that a wait doesn't use up the week" with sce
 
     used = `, "used": {"weekly": "62:00"}`
     write_file("trip", trip_json("05:00", route, more: used, weekly: "70:00"))
-    stdout = """
-      OLD PLAN
-      NOT VALID: it passes the weekly limit on the way to Sidney.
-      Arrives at Sidney on day 1 16:00. Work starts on day 1 16:00.
-
-      From          For  Doing
-      day 1 05:00  1:00  driving to Mill
-      day 1 06:00  3:00  waiting at Mill
-      day 1 09:00  2:00  working at Mill
-      day 1 11:00  5:00  driving to Sidney
-      day 1 16:00  1:30  working at Sidney
-
-      Stop    Arrives      Driving margin                    Margin at the stop
-      Mill    day 1 06:00  7:00 to the limit between breaks  dock opens in 3:00
-      Sidney  day 1 16:00  3:00 past the weekly limit        dock closes in 2:00
-
-      In all: 6:00 driving + 3:30 working + 3:00 waiting + 0:00 resting = 12:30
-
-      NEW PLAN
-      Arrives at Sidney on day 1 16:00. Work starts on day 1 16:00.
-
-      From          For  Doing
-      day 1 05:00  3:00  resting at Yard
-      day 1 08:00  1:00  driving to Mill
-      day 1 09:00  2:00  working at Mill
-      day 1 11:00  5:00  driving to Sidney
-      day 1 16:00  1:30  working at Sidney
-
-      Stop    Arrives      Driving margin                    Margin at the stop
-      Mill    day 1 09:00  7:00 to the limit between breaks  dock closes in 8:00
-      Sidney  day 1 16:00  0:00 to the weekly limit          dock closes in 2:00
-
-      In all: 6:00 driving + 3:30 working + 0:00 waiting + 3:00 resting = 12:30
-
-      Only the new plan is valid.
-
-      """
-
-    expect run_command("trip") == CommandResult { stdout }
+    expect run_command("trip") == report("leaves_late_for_the_week")
   })
 }
 
@@ -654,43 +317,7 @@ test "a note with days counts every day if the trip has none" with scenarios {
 
     write_file("trip", trip_json("12:00", route))
     write_file("notes", "lot,full\nCedar,18:00-05:00\nBig Oak,Wed 18:00-05:00\n")
-    stdout = """
-      OLD PLAN
-      NOT VALID: it parks at Big Oak when that's listed as full.
-      Arrives at Sidney on day 1 22:30. Work starts on day 1 22:30.
-
-      From          For  Doing
-      day 1 12:00  8:00  driving to Big Oak
-      day 1 20:00  0:30  resting at Big Oak
-      day 1 20:30  2:00  driving to Sidney
-      day 1 22:30  1:00  working at Sidney
-
-      Stop     Arrives      Driving margin                    Margin at the stop
-      Big Oak  day 1 20:00  0:00 to the limit between breaks  lot is FULL
-      Sidney   day 1 22:30  1:00 to the driving limit         dock closes in 0:30
-
-      In all: 10:00 driving + 1:00 working + 0:00 waiting + 0:30 resting = 11:30
-
-      NEW PLAN
-      Arrives at Sidney on day 1 22:30. Work starts on day 1 22:30.
-
-      From          For  Doing
-      day 1 12:00  5:00  driving to Cedar
-      day 1 17:00  0:30  resting at Cedar
-      day 1 17:30  5:00  driving to Sidney
-      day 1 22:30  1:00  working at Sidney
-
-      Stop    Arrives      Driving margin                    Margin at the stop
-      Cedar   day 1 17:00  3:00 to the limit between breaks  lot fills in 1:00
-      Sidney  day 1 22:30  1:00 to the driving limit         dock closes in 0:30
-
-      In all: 10:00 driving + 1:00 working + 0:00 waiting + 0:30 resting = 11:30
-
-      Only the new plan is valid.
-
-      """
-
-    expect run_command("trip notes") == CommandResult { stdout }
+    expect run_command("trip notes") == report("note_counts_every_day")
   })
 }
 
@@ -714,45 +341,7 @@ test "a trip that leaves on Friday meets the weekend's hours" with scenarios {
 
     write_file("trip", trip_json("Fri 09:45", route))
     write_file("notes", "lot,full\nCedar,Sun-Thu 18:00-05:00\nBig Oak,Sun-Thu 18:30-05:00\n")
-    stdout = """
-      OLD PLAN
-      Arrives at Sidney on day 2 Sat 10:15. Work starts on day 2 Sat 10:15.
-
-      From               For  Doing
-      day 1 Fri 09:45   7:15  driving to Cedar
-      day 1 Fri 17:00   0:30  resting at Cedar
-      day 1 Fri 17:30   3:15  driving to Big Oak
-      day 1 Fri 20:45  10:00  resting at Big Oak
-      day 2 Sat 06:45   3:30  driving to Sidney
-      day 2 Sat 10:15   1:30  working at Sidney
-
-      Stop     Arrives          Driving margin                    Margin at the stop
-      Cedar    day 1 Fri 17:00  0:45 to the limit between breaks  lot fills in 49:00
-      Big Oak  day 1 Fri 20:45  0:30 to the driving limit         lot fills in 45:45
-      Sidney   day 2 Sat 10:15  4:30 to the limit between breaks  dock closes in 1:45
-
-      In all: 14:00 driving + 1:30 working + 0:00 waiting + 10:30 resting = 26:00
-
-      NEW PLAN
-      Arrives at Sidney on day 2 Sat 09:45. Work starts on day 2 Sat 09:45.
-
-      From               For  Doing
-      day 1 Fri 09:45   7:15  driving to Cedar
-      day 1 Fri 17:00  10:00  resting at Cedar
-      day 2 Sat 03:00   6:45  driving to Sidney
-      day 2 Sat 09:45   1:30  working at Sidney
-
-      Stop    Arrives          Driving margin                    Margin at the stop
-      Cedar   day 1 Fri 17:00  0:45 to the limit between breaks  lot fills in 49:00
-      Sidney  day 2 Sat 09:45  1:15 to the limit between breaks  dock closes in 2:15
-
-      In all: 14:00 driving + 1:30 working + 0:00 waiting + 10:00 resting = 25:30
-
-      Both plans are valid. The new one arrives 0:30 earlier.
-
-      """
-
-    expect run_command("trip notes") == CommandResult { stdout }
+    expect run_command("trip notes") == report("weekend_hours")
   })
 }
 
@@ -765,45 +354,7 @@ test "the new plan stays parked all weekend to keep a dock's longest wait" with 
 
     write_file("trip", trip_json("Fri 09:00", route))
     write_file("notes", "lot,full\nCedar,Mon-Fri 18:00-05:00\n")
-    stdout = """
-      OLD PLAN
-      NOT VALID: it waits at Sidney for longer than that dock allows.
-      Arrives at Sidney on day 2 Sat 07:00. Work starts on day 4 Mon 06:00.
-
-      From               For  Doing
-      day 1 Fri 09:00   7:00  driving to Cedar
-      day 1 Fri 16:00  10:00  resting at Cedar
-      day 2 Sat 02:00   5:00  driving to Sidney
-      day 2 Sat 07:00  47:00  waiting at Sidney
-      day 4 Mon 06:00   1:30  working at Sidney
-
-      Stop    Arrives          Driving margin                    Margin at the stop
-      Cedar   day 1 Fri 16:00  1:00 to the limit between breaks  lot fills in 2:00
-      Sidney  day 2 Sat 07:00  3:00 to the limit between breaks  dock opens in 47:00
-
-      In all: 12:00 driving + 1:30 working + 47:00 waiting + 10:00 resting = 70:30
-
-      NEW PLAN
-      Arrives at Sidney on day 4 Mon 05:00. Work starts on day 4 Mon 06:00.
-
-      From               For  Doing
-      day 1 Fri 09:00   7:00  driving to Cedar
-      day 1 Fri 16:00  56:00  resting at Cedar
-      day 4 Mon 00:00   5:00  driving to Sidney
-      day 4 Mon 05:00   1:00  waiting at Sidney
-      day 4 Mon 06:00   1:30  working at Sidney
-
-      Stop    Arrives          Driving margin                    Margin at the stop
-      Cedar   day 1 Fri 16:00  1:00 to the limit between breaks  lot fills in 2:00
-      Sidney  day 4 Mon 05:00  3:00 to the limit between breaks  dock opens in 1:00
-
-      In all: 12:00 driving + 1:30 working + 1:00 waiting + 56:00 resting = 70:30
-
-      Only the new plan is valid.
-
-      """
-
-    expect run_command("trip notes") == CommandResult { stdout }
+    expect run_command("trip notes") == report("parked_all_weekend")
   })
 }
 
@@ -818,43 +369,7 @@ test "Sunday's full hours run into Monday, and a dock that never shuts is always
 
     write_file("trip", trip_json("sun 20:00", route))
     write_file("notes", "lot,full\nCedar,Mon 18:00-05:00\nBig Oak,fri-sun 18:00-05:00\n")
-    stdout = """
-      OLD PLAN
-      NOT VALID: it parks at Big Oak when that's listed as full.
-      Arrives at Sidney on day 2 Mon 06:30. Work starts on day 2 Mon 06:30.
-
-      From              For  Doing
-      day 1 Sun 20:00  8:00  driving to Big Oak
-      day 2 Mon 04:00  0:30  resting at Big Oak
-      day 2 Mon 04:30  2:00  driving to Sidney
-      day 2 Mon 06:30  1:00  working at Sidney
-
-      Stop     Arrives          Driving margin                    Margin at the stop
-      Big Oak  day 2 Mon 04:00  0:00 to the limit between breaks  lot is FULL
-      Sidney   day 2 Mon 06:30  1:00 to the driving limit         dock is always open
-
-      In all: 10:00 driving + 1:00 working + 0:00 waiting + 0:30 resting = 11:30
-
-      NEW PLAN
-      Arrives at Sidney on day 2 Mon 06:30. Work starts on day 2 Mon 06:30.
-
-      From              For  Doing
-      day 1 Sun 20:00  5:00  driving to Cedar
-      day 2 Mon 01:00  0:30  resting at Cedar
-      day 2 Mon 01:30  5:00  driving to Sidney
-      day 2 Mon 06:30  1:00  working at Sidney
-
-      Stop    Arrives          Driving margin                    Margin at the stop
-      Cedar   day 2 Mon 01:00  3:00 to the limit between breaks  lot fills in 17:00
-      Sidney  day 2 Mon 06:30  1:00 to the driving limit         dock is always open
-
-      In all: 10:00 driving + 1:00 working + 0:00 waiting + 0:30 resting = 11:30
-
-      Only the new plan is valid.
-
-      """
-
-    expect run_command("trip notes") == CommandResult { stdout }
+    expect run_command("trip notes") == report("sunday_into_monday")
   })
 }
 
@@ -869,50 +384,7 @@ test "a weekend at a lot is a restart" with scenarios {
     used = `, "used": {"shift": "5:00", "driving": "3:00", "driving_since_break": "1:00", "weekly": "66:00"}`
     write_file("trip", trip_json("Fri 14:00", route, more: used, weekly: "70:00"))
     write_file("notes", "lot,full\nCedar,Sun-Thu 18:00-05:00\n")
-    stdout = """
-      OLD PLAN
-      NOT VALID: it passes the weekly limit on the way to Mill.
-      Arrives at Sidney on day 4 Mon 13:00. Work starts on day 4 Mon 13:00.
-
-      From               For  Doing
-      day 1 Fri 14:00   4:00  driving to Cedar
-      day 1 Fri 18:00  10:00  resting at Cedar
-      day 2 Sat 04:00   1:00  driving to Mill
-      day 2 Sat 05:00  50:00  waiting at Mill
-      day 4 Mon 07:00   2:00  working at Mill
-      day 4 Mon 09:00   4:00  driving to Sidney
-      day 4 Mon 13:00   1:30  working at Sidney
-
-      Stop    Arrives          Driving margin               Margin at the stop
-      Cedar   day 1 Fri 18:00  0:00 to the weekly limit     lot fills in 48:00
-      Mill    day 2 Sat 05:00  1:00 past the weekly limit   dock opens in 50:00
-      Sidney  day 4 Mon 13:00  57:00 past the weekly limit  dock closes in 3:00
-
-      In all: 9:00 driving + 3:30 working + 50:00 waiting + 10:00 resting = 72:30
-
-      NEW PLAN
-      Arrives at Sidney on day 4 Mon 13:00. Work starts on day 4 Mon 13:00.
-
-      From               For  Doing
-      day 1 Fri 14:00   4:00  driving to Cedar
-      day 1 Fri 18:00  60:00  resting at Cedar (restart)
-      day 4 Mon 06:00   1:00  driving to Mill
-      day 4 Mon 07:00   2:00  working at Mill
-      day 4 Mon 09:00   4:00  driving to Sidney
-      day 4 Mon 13:00   1:30  working at Sidney
-
-      Stop    Arrives          Driving margin                    Margin at the stop
-      Cedar   day 1 Fri 18:00  0:00 to the weekly limit          lot fills in 48:00
-      Mill    day 4 Mon 07:00  7:00 to the limit between breaks  dock closes in 13:00
-      Sidney  day 4 Mon 13:00  3:00 to the limit between breaks  dock closes in 3:00
-
-      In all: 9:00 driving + 3:30 working + 0:00 waiting + 60:00 resting = 72:30
-
-      Only the new plan is valid.
-
-      """
-
-    expect run_command("trip notes") == CommandResult { stdout }
+    expect run_command("trip notes") == report("weekend_is_restart")
   })
 }
 
@@ -928,47 +400,7 @@ test "a driver who sleeps in reaches the dock as it opens" with scenarios {
 
     write_file("trip", trip_json("09:45", route, more: sleep_in))
     write_file("notes", "lot,full\nCedar,18:00-05:00\nBig Oak,18:30-05:00\n")
-    stdout = """
-      OLD PLAN
-      NOT VALID: it parks at Big Oak when that's listed as full.
-      Arrives at Sidney on day 2 10:15. Work starts on day 2 13:00.
-
-      From           For  Doing
-      day 1 09:45   7:15  driving to Cedar
-      day 1 17:00   0:30  resting at Cedar
-      day 1 17:30   3:15  driving to Big Oak
-      day 1 20:45  10:00  resting at Big Oak
-      day 2 06:45   3:30  driving to Sidney
-      day 2 10:15   2:45  waiting at Sidney
-      day 2 13:00   1:30  working at Sidney
-
-      Stop     Arrives      Driving margin                    Margin at the stop
-      Cedar    day 1 17:00  0:45 to the limit between breaks  lot fills in 1:00
-      Big Oak  day 1 20:45  0:30 to the driving limit         lot is FULL
-      Sidney   day 2 10:15  4:30 to the limit between breaks  dock opens in 2:45
-
-      In all: 14:00 driving + 1:30 working + 2:45 waiting + 10:30 resting = 28:45
-
-      NEW PLAN
-      Arrives at Sidney on day 2 13:00. Work starts on day 2 13:00.
-
-      From           For  Doing
-      day 1 09:45   7:15  driving to Cedar
-      day 1 17:00  13:15  resting at Cedar
-      day 2 06:15   6:45  driving to Sidney
-      day 2 13:00   1:30  working at Sidney
-
-      Stop    Arrives      Driving margin                    Margin at the stop
-      Cedar   day 1 17:00  0:45 to the limit between breaks  lot fills in 1:00
-      Sidney  day 2 13:00  1:15 to the limit between breaks  dock closes in 4:00
-
-      In all: 14:00 driving + 1:30 working + 0:00 waiting + 13:15 resting = 28:45
-
-      Only the new plan is valid.
-
-      """
-
-    expect run_command("trip notes") == CommandResult { stdout }
+    expect run_command("trip notes") == report("sleeps_until_opening")
   })
 }
 
@@ -983,47 +415,7 @@ test "a rest that grows over the weekend is a restart" with scenarios {
     used = `, "used": {"weekly": "40:00"}`
     write_file("trip", trip_json("Fri 09:45", route, more: sleep_in + used, weekly: "70:00"))
     write_file("notes", "lot,full\nCedar,Sun-Thu 18:00-05:00\nBig Oak,18:30-05:00\n")
-    stdout = """
-      OLD PLAN
-      NOT VALID: it parks at Big Oak when that's listed as full.
-      Arrives at Sidney on day 2 Sat 10:15. Work starts on day 4 Mon 06:00.
-
-      From               For  Doing
-      day 1 Fri 09:45   7:15  driving to Cedar
-      day 1 Fri 17:00   0:30  resting at Cedar
-      day 1 Fri 17:30   3:15  driving to Big Oak
-      day 1 Fri 20:45  10:00  resting at Big Oak
-      day 2 Sat 06:45   3:30  driving to Sidney
-      day 2 Sat 10:15  43:45  waiting at Sidney
-      day 4 Mon 06:00   1:30  working at Sidney
-
-      Stop     Arrives          Driving margin                    Margin at the stop
-      Cedar    day 1 Fri 17:00  0:45 to the limit between breaks  lot fills in 49:00
-      Big Oak  day 1 Fri 20:45  0:30 to the driving limit         lot is FULL
-      Sidney   day 2 Sat 10:15  4:30 to the limit between breaks  dock opens in 43:45
-
-      In all: 14:00 driving + 1:30 working + 43:45 waiting + 10:30 resting = 69:45
-
-      NEW PLAN
-      Arrives at Sidney on day 4 Mon 06:00. Work starts on day 4 Mon 06:00.
-
-      From               For  Doing
-      day 1 Fri 09:45   7:15  driving to Cedar
-      day 1 Fri 17:00  54:15  resting at Cedar (restart)
-      day 3 Sun 23:15   6:45  driving to Sidney
-      day 4 Mon 06:00   1:30  working at Sidney
-
-      Stop    Arrives          Driving margin                    Margin at the stop
-      Cedar   day 1 Fri 17:00  0:45 to the limit between breaks  lot fills in 49:00
-      Sidney  day 4 Mon 06:00  1:15 to the limit between breaks  dock closes in 4:00
-
-      In all: 14:00 driving + 1:30 working + 0:00 waiting + 54:15 resting = 69:45
-
-      Only the new plan is valid.
-
-      """
-
-    expect run_command("trip notes") == CommandResult { stdout }
+    expect run_command("trip notes") == report("sleeps_into_restart")
   })
 }
 
@@ -1039,59 +431,7 @@ test "only the last full rest grows, and the break after it keeps its length" wi
 
     write_file("trip", trip_json("09:45", route, more: sleep_in))
     write_file("notes", "lot,full\nCedar,18:00-05:00\nBig Oak,18:30-09:00\n")
-    stdout = """
-      OLD PLAN
-      NOT VALID: it parks at Big Oak when that's listed as full.
-      Arrives at Sidney on day 3 08:00. Work starts on day 3 12:00.
-
-      From           For  Doing
-      day 1 09:45   7:15  driving to Cedar
-      day 1 17:00   0:30  resting at Cedar
-      day 1 17:30   3:15  driving to Big Oak
-      day 1 20:45  10:00  resting at Big Oak
-      day 2 06:45   4:45  driving to Elm
-      day 2 11:30   0:30  resting at Elm
-      day 2 12:00   6:00  driving to Pine
-      day 2 18:00  10:00  resting at Pine
-      day 3 04:00   4:00  driving to Sidney
-      day 3 08:00   4:00  waiting at Sidney
-      day 3 12:00   1:30  working at Sidney
-
-      Stop     Arrives      Driving margin                    Margin at the stop
-      Cedar    day 1 17:00  0:45 to the limit between breaks  lot fills in 1:00
-      Big Oak  day 1 20:45  0:30 to the driving limit         lot is FULL
-      Elm      day 2 11:30  3:15 to the limit between breaks  no notes on this lot
-      Pine     day 2 18:00  0:15 to the driving limit         no notes on this lot
-      Sidney   day 3 08:00  4:00 to the limit between breaks  dock opens in 4:00
-
-      In all: 25:15 driving + 1:30 working + 4:00 waiting + 21:00 resting = 51:45
-
-      NEW PLAN
-      Arrives at Sidney on day 3 12:00. Work starts on day 3 12:00.
-
-      From           For  Doing
-      day 1 09:45   7:15  driving to Cedar
-      day 1 17:00  10:00  resting at Cedar
-      day 2 03:00   8:00  driving to Elm
-      day 2 11:00  14:30  resting at Elm
-      day 3 01:30   6:00  driving to Pine
-      day 3 07:30   0:30  resting at Pine
-      day 3 08:00   4:00  driving to Sidney
-      day 3 12:00   1:30  working at Sidney
-
-      Stop    Arrives      Driving margin                    Margin at the stop
-      Cedar   day 1 17:00  0:45 to the limit between breaks  lot fills in 1:00
-      Elm     day 2 11:00  0:00 to the limit between breaks  no notes on this lot
-      Pine    day 3 07:30  2:00 to the limit between breaks  no notes on this lot
-      Sidney  day 3 12:00  1:00 to the driving limit         dock closes in 4:00
-
-      In all: 25:15 driving + 1:30 working + 0:00 waiting + 25:00 resting = 51:45
-
-      Only the new plan is valid.
-
-      """
-
-    expect run_command("trip notes") == CommandResult { stdout }
+    expect run_command("trip notes") == report("last_rest_grows")
   })
 }
 
@@ -1105,45 +445,7 @@ test "with no full rest, a rested driver leaves later" with scenarios {
 
     write_file("trip", trip_json("12:00", route, more: sleep_in))
     write_file("notes", "lot,full\nBig Oak,18:30-05:00\n")
-    stdout = """
-      OLD PLAN
-      NOT VALID: it parks at Big Oak when that's listed as full.
-      Arrives at Sidney on day 1 22:30. Work starts on day 2 06:00.
-
-      From          For  Doing
-      day 1 12:00  8:00  driving to Big Oak
-      day 1 20:00  0:30  resting at Big Oak
-      day 1 20:30  2:00  driving to Sidney
-      day 1 22:30  7:30  waiting at Sidney
-      day 2 06:00  1:00  working at Sidney
-
-      Stop     Arrives      Driving margin                    Margin at the stop
-      Big Oak  day 1 20:00  0:00 to the limit between breaks  lot is FULL
-      Sidney   day 1 22:30  1:00 to the driving limit         dock opens in 7:30
-
-      In all: 10:00 driving + 1:00 working + 7:30 waiting + 0:30 resting = 19:00
-
-      NEW PLAN
-      Arrives at Sidney on day 2 06:00. Work starts on day 2 06:00.
-
-      From          For  Doing
-      day 1 12:00  7:30  resting at Yard
-      day 1 19:30  5:00  driving to Cedar
-      day 2 00:30  0:30  resting at Cedar
-      day 2 01:00  5:00  driving to Sidney
-      day 2 06:00  1:00  working at Sidney
-
-      Stop    Arrives      Driving margin                    Margin at the stop
-      Cedar   day 2 00:30  3:00 to the limit between breaks  no notes on this lot
-      Sidney  day 2 06:00  1:00 to the driving limit         dock closes in 6:00
-
-      In all: 10:00 driving + 1:00 working + 0:00 waiting + 8:00 resting = 19:00
-
-      Only the new plan is valid.
-
-      """
-
-    expect run_command("trip notes") == CommandResult { stdout }
+    expect run_command("trip notes") == report("sleeps_at_start")
   })
 }
 
@@ -1158,45 +460,7 @@ test "with no full rest, a driver whose shift has begun doesn't sleep in" with s
     used = `, "used": {"shift": "1:00", "driving": "0:00", "driving_since_break": "0:00"}`
     write_file("trip", trip_json("12:00", route, more: sleep_in + used))
     write_file("notes", "lot,full\nBig Oak,18:30-05:00\n")
-    stdout = """
-      OLD PLAN
-      NOT VALID: it parks at Big Oak when that's listed as full.
-      Arrives at Sidney on day 1 22:30. Work starts on day 1 23:30.
-
-      From          For  Doing
-      day 1 12:00  8:00  driving to Big Oak
-      day 1 20:00  0:30  resting at Big Oak
-      day 1 20:30  2:00  driving to Sidney
-      day 1 22:30  1:00  waiting at Sidney
-      day 1 23:30  1:00  working at Sidney
-
-      Stop     Arrives      Driving margin                    Margin at the stop
-      Big Oak  day 1 20:00  0:00 to the limit between breaks  lot is FULL
-      Sidney   day 1 22:30  1:00 to the driving limit         dock opens in 1:00
-
-      In all: 10:00 driving + 1:00 working + 1:00 waiting + 0:30 resting = 12:30
-
-      NEW PLAN
-      Arrives at Sidney on day 1 22:30. Work starts on day 1 23:30.
-
-      From          For  Doing
-      day 1 12:00  5:00  driving to Cedar
-      day 1 17:00  0:30  resting at Cedar
-      day 1 17:30  5:00  driving to Sidney
-      day 1 22:30  1:00  waiting at Sidney
-      day 1 23:30  1:00  working at Sidney
-
-      Stop    Arrives      Driving margin                    Margin at the stop
-      Cedar   day 1 17:00  3:00 to the limit between breaks  no notes on this lot
-      Sidney  day 1 22:30  1:00 to the driving limit         dock opens in 1:00
-
-      In all: 10:00 driving + 1:00 working + 1:00 waiting + 0:30 resting = 12:30
-
-      Only the new plan is valid.
-
-      """
-
-    expect run_command("trip notes") == CommandResult { stdout }
+    expect run_command("trip notes") == report("shift_has_begun")
   })
 }
 
@@ -1211,54 +475,7 @@ test "a dock between the rest and the last dock leaves the plan as it is" with s
 
     write_file("trip", trip_json("09:45", route, more: sleep_in))
     write_file("notes", "lot,full\nCedar,18:00-05:00\nBig Oak,18:30-05:00\n")
-    stdout = """
-      OLD PLAN
-      NOT VALID: it parks at Big Oak when that's listed as full.
-      Arrives at Sidney on day 2 11:15. Work starts on day 2 13:00.
-
-      From           For  Doing
-      day 1 09:45   7:15  driving to Cedar
-      day 1 17:00   0:30  resting at Cedar
-      day 1 17:30   3:15  driving to Big Oak
-      day 1 20:45  10:00  resting at Big Oak
-      day 2 06:45   1:30  driving to Mill
-      day 2 08:15   1:00  working at Mill
-      day 2 09:15   2:00  driving to Sidney
-      day 2 11:15   1:45  waiting at Sidney
-      day 2 13:00   1:30  working at Sidney
-
-      Stop     Arrives      Driving margin                    Margin at the stop
-      Cedar    day 1 17:00  0:45 to the limit between breaks  lot fills in 1:00
-      Big Oak  day 1 20:45  0:30 to the driving limit         lot is FULL
-      Mill     day 2 08:15  6:30 to the limit between breaks  dock closes in 9:45
-      Sidney   day 2 11:15  4:30 to the limit between breaks  dock opens in 1:45
-
-      In all: 14:00 driving + 2:30 working + 1:45 waiting + 10:30 resting = 28:45
-
-      NEW PLAN
-      Arrives at Sidney on day 2 10:45. Work starts on day 2 13:00.
-
-      From           For  Doing
-      day 1 09:45   7:15  driving to Cedar
-      day 1 17:00  10:00  resting at Cedar
-      day 2 03:00   4:45  driving to Mill
-      day 2 07:45   1:00  working at Mill
-      day 2 08:45   2:00  driving to Sidney
-      day 2 10:45   2:15  waiting at Sidney
-      day 2 13:00   1:30  working at Sidney
-
-      Stop    Arrives      Driving margin                    Margin at the stop
-      Cedar   day 1 17:00  0:45 to the limit between breaks  lot fills in 1:00
-      Mill    day 2 07:45  3:15 to the limit between breaks  dock closes in 10:15
-      Sidney  day 2 10:45  1:15 to the limit between breaks  dock opens in 2:15
-
-      In all: 14:00 driving + 2:30 working + 2:15 waiting + 10:00 resting = 28:45
-
-      Only the new plan is valid.
-
-      """
-
-    expect run_command("trip notes") == CommandResult { stdout }
+    expect run_command("trip notes") == report("dock_after_rest")
   })
 }
 
@@ -1271,45 +488,7 @@ test "the verdict gives the arrival after sleeping in" with scenarios {
     ]
 
     write_file("trip", trip_json("09:45", route, more: sleep_in))
-    stdout = """
-      OLD PLAN
-      Arrives at Sidney on day 2 10:15. Work starts on day 2 10:15.
-
-      From           For  Doing
-      day 1 09:45   7:15  driving to Cedar
-      day 1 17:00   0:30  resting at Cedar
-      day 1 17:30   3:15  driving to Big Oak
-      day 1 20:45  10:00  resting at Big Oak
-      day 2 06:45   3:30  driving to Sidney
-      day 2 10:15   1:30  working at Sidney
-
-      Stop     Arrives      Driving margin                    Margin at the stop
-      Cedar    day 1 17:00  0:45 to the limit between breaks  no notes on this lot
-      Big Oak  day 1 20:45  0:30 to the driving limit         no notes on this lot
-      Sidney   day 2 10:15  4:30 to the limit between breaks  dock closes in 6:45
-
-      In all: 14:00 driving + 1:30 working + 0:00 waiting + 10:30 resting = 26:00
-
-      NEW PLAN
-      Arrives at Sidney on day 2 10:05. Work starts on day 2 10:05.
-
-      From           For  Doing
-      day 1 09:45   7:15  driving to Cedar
-      day 1 17:00  10:20  resting at Cedar
-      day 2 03:20   6:45  driving to Sidney
-      day 2 10:05   1:30  working at Sidney
-
-      Stop    Arrives      Driving margin                    Margin at the stop
-      Cedar   day 1 17:00  0:45 to the limit between breaks  no notes on this lot
-      Sidney  day 2 10:05  1:15 to the limit between breaks  dock closes in 6:55
-
-      In all: 14:00 driving + 1:30 working + 0:00 waiting + 10:20 resting = 25:50
-
-      Both plans are valid. The new one arrives 0:10 earlier.
-
-      """
-
-    expect run_command("trip") == CommandResult { stdout }
+    expect run_command("trip") == report("verdict_after_sleeping")
   })
 }
 
@@ -1471,47 +650,7 @@ test "other hours with one digit, and remarks with commas, quotes or hours, are 
       "lot,full,remark\nCedar,18:00-5:00,\"tight, dark, loud\"\n"
         + "Big Oak,08:00-05:00,diner open 06:00-22:00\nElm,8:00-0:00,\"\"\"\"\n",
     )
-    stdout = """
-      OLD PLAN
-      NOT VALID: it parks at Big Oak when that's listed as full.
-      Arrives at Sidney on day 2 10:15. Work starts on day 3 06:00.
-
-      From           For  Doing
-      day 1 09:45   7:15  driving to Cedar
-      day 1 17:00   0:30  resting at Cedar
-      day 1 17:30   3:15  driving to Big Oak
-      day 1 20:45  10:00  resting at Big Oak
-      day 2 06:45   3:30  driving to Sidney
-      day 2 10:15  19:45  waiting at Sidney
-      day 3 06:00   1:30  working at Sidney
-
-      Stop     Arrives      Driving margin                    Margin at the stop
-      Cedar    day 1 17:00  0:45 to the limit between breaks  lot fills in 1:00
-      Big Oak  day 1 20:45  0:30 to the driving limit         lot is FULL
-      Sidney   day 2 10:15  4:30 to the limit between breaks  dock opens in 19:45
-
-      In all: 14:00 driving + 1:30 working + 19:45 waiting + 10:30 resting = 45:45
-
-      NEW PLAN
-      Arrives at Sidney on day 2 09:45. Work starts on day 2 09:45.
-
-      From           For  Doing
-      day 1 09:45   7:15  driving to Cedar
-      day 1 17:00  10:00  resting at Cedar
-      day 2 03:00   6:45  driving to Sidney
-      day 2 09:45   1:30  working at Sidney
-
-      Stop    Arrives      Driving margin                    Margin at the stop
-      Cedar   day 1 17:00  0:45 to the limit between breaks  lot fills in 1:00
-      Sidney  day 2 09:45  1:15 to the limit between breaks  dock closes in 0:15
-
-      In all: 14:00 driving + 1:30 working + 0:00 waiting + 10:00 resting = 25:30
-
-      Only the new plan is valid.
-
-      """
-
-    expect run_command("trip notes") == CommandResult { stdout }
+    expect run_command("trip notes") == report("odd_notes_are_read")
   })
 }
 
@@ -1525,29 +664,6 @@ test "a delivery isn't put off when that gains no time and saves no stop" with s
     ]
 
     write_file("trip", trip_json("08:00", route, more: each("", sleep_in)))
-    plan = """
-      Arrives at Sidney on day 2 15:00. Work starts on day 2 15:00.
-
-      From           For  Doing
-      day 1 08:00   8:00  driving to Cedar
-      day 1 16:00  10:00  resting at Cedar
-      day 2 02:00   4:00  driving to Mill
-      day 2 06:00   1:00  working at Mill
-      day 2 07:00   0:30  driving to Depot
-      day 2 07:30   5:30  waiting at Depot
-      day 2 13:00   1:00  working at Depot
-      day 2 14:00   1:00  driving to Sidney
-      day 2 15:00   1:00  working at Sidney
-
-      Stop    Arrives      Driving margin                    Margin at the stop
-      Cedar   day 1 16:00  0:00 to the limit between breaks  no notes on this lot
-      Mill    day 2 06:00  4:00 to the limit between breaks  dock closes in 4:00
-      Depot   day 2 07:30  3:30 to the limit between breaks  dock opens in 5:30
-      Sidney  day 2 15:00  1:00 to the shift limit           dock closes in 3:00
-
-      In all: 13:30 driving + 3:00 working + 5:30 waiting + 10:00 resting = 32:00
-      """
-
-    expect run_command("trip") == CommandResult { stdout: both_plans_are(plan) }
+    expect run_command("trip") == report("tie_goes_to_old_plan")
   })
 }

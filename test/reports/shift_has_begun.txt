@@ -1,0 +1,34 @@
+OLD PLAN
+NOT VALID: it parks at Big Oak when that's listed as full.
+Arrives at Sidney on day 1 22:30. Work starts on day 1 23:30.
+
+From          For  Doing
+day 1 12:00  8:00  driving to Big Oak
+day 1 20:00  0:30  resting at Big Oak
+day 1 20:30  2:00  driving to Sidney
+day 1 22:30  1:00  waiting at Sidney
+day 1 23:30  1:00  working at Sidney
+
+Stop     Arrives      Driving margin                    Margin at the stop
+Big Oak  day 1 20:00  0:00 to the limit between breaks  lot is FULL
+Sidney   day 1 22:30  1:00 to the driving limit         dock opens in 1:00
+
+In all: 10:00 driving + 1:00 working + 1:00 waiting + 0:30 resting = 12:30
+
+NEW PLAN
+Arrives at Sidney on day 1 22:30. Work starts on day 1 23:30.
+
+From          For  Doing
+day 1 12:00  5:00  driving to Cedar
+day 1 17:00  0:30  resting at Cedar
+day 1 17:30  5:00  driving to Sidney
+day 1 22:30  1:00  waiting at Sidney
+day 1 23:30  1:00  working at Sidney
+
+Stop    Arrives      Driving margin                    Margin at the stop
+Cedar   day 1 17:00  3:00 to the limit between breaks  no notes on this lot
+Sidney  day 1 22:30  1:00 to the driving limit         dock opens in 1:00
+
+In all: 10:00 driving + 1:00 working + 1:00 waiting + 0:30 resting = 12:30
+
+Only the new plan is valid.
