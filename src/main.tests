@@ -76,6 +76,31 @@ test "with no notes, both plans are valid" with scenarios {
   })
 }
 
+test "the new plan finds a way where the old planner is stranded" with scenarios {
+  with_tool(() => {
+    route = [
+      dock_json("Mill", "1:00", "01:00-02:00", "1:00"),
+      dock_json("Sidney", "2:00", "00:00-24:00", "1:00"),
+    ]
+
+    used = `{"shift": "14:00", "driving": "11:00", "driving_since_break": "3:00"}`
+    run = run_trip(trip_json("00:00", route, shift: "4:00", used: used))
+    expect run == report("old_planner_stranded")
+    expect run.stdout.contains("None: it's stranded at Yard.")
+    expect new_plan(run).contains("24:00  resting at Yard")
+  })
+}
+
+test "the new plan stops for less than a break when only that fits the shift" with scenarios {
+  with_tool(() => {
+    route = [dock_json("Sidney", "1:00", "07:10-08:00", "1:00", max_wait: "0:00")]
+    used = `{"shift": "12:50", "driving": "6:00", "driving_since_break": "2:00"}`
+    run = run_trip(trip_json("06:00", route, used: used))
+    expect run == report("stop_shorter_than_break")
+    expect new_plan(run).contains("0:10  resting at Yard")
+  })
+}
+
 test "a lot beside the dock where the shift ran out has none left" with scenarios {
   with_tool(() => {
     route = [
@@ -115,6 +140,20 @@ test "an impossible trip exits with 1" with scenarios {
     run = run_trip(example_trip.replace("1:45", "8:01"))
     expect run == report("impossible_example", exit_code: 1)
     expect new_plan(run).contains("no choice of stops gets to Big Oak")
+  })
+}
+
+test "a leg that's over a limit makes a trip impossible, even after a rest" with scenarios {
+  with_tool(() => {
+    route = [
+      lot_json("Cedar", "4:00"),
+      lot_json("Elm", "8:01"),
+      dock_json("Sidney", "1:00", "06:00-18:00", "1:00"),
+    ]
+
+    run = run_trip(trip_json("06:00", route))
+    expect run == report("leg_too_long", exit_code: 1)
+    expect new_plan(run).contains("no choice of stops gets to Elm")
   })
 }
 
@@ -174,6 +213,17 @@ test "notes that are split among files give the same plans as one file" with sce
     write_file("none", "{lines[0]}\n")
     parts = each("part1 part2 part3 part4 none", "none part4 part3 part2 part1 part1")
     expect run_command("trip {parts}") == CommandResult { stdout: example_plans }
+  })
+}
+
+test "files of notes may differ in their columns and their line ends" with scenarios {
+  with_tool(() => {
+    write_file("trip", trip_json("09:45", overnight_route("06:00-10:00")))
+    write_file("ann", "lot,full\r\nCedar,18:00-05:00\r\n,\r\nElm,00:00-24:00\r\n")
+    write_file("bo", "by,full,lot\nBo,18:30-05:00,BIG OAK\nCy,17:20-17:40,cedar\n")
+    run = run_command("trip ann bo")
+    expect run == report("two_files_of_notes")
+    expect new_plan(run).contains("lot fills in 0:20")
   })
 }
 
@@ -269,11 +319,22 @@ test "a period outside the full column is refused" with scenarios {
     (notes, line) = each(
       ("lot,full,by\nCedar,01:00-05:00,16:00-18:00\n", 2),
       ("lot,full,by Cedar,16:00-05:00,Ann\n", 1),
+      ("lot,full,remark\nBig Oak,18:30-05:00,\nCedar,18:00-05:00,4:00-2:00\n", 3),
     )
 
     expect run_with_notes(notes) == refusal_with(
       "notes: line {line} has a period outside the full column"
         + " (give each period a line of its own, under a header that names lot and full)"
+    )
+  })
+}
+
+test "a misspelled field is refused" with scenarios {
+  with_tool(() => {
+    route = [dock_json("Sidney", "1:00", "09:00-12:00", "1:00", max_wait: "0:30")]
+    on_one_line = trip_json("06:00", route).replace("\n", "")
+    expect run_trip(on_one_line.replace("max_wait", "max_wiat")) == refusal_with(
+      `trip: "route[0]": line 1: max_wiat isn't allowed here. Did you mean max_wait?`
     )
   })
 }
@@ -541,6 +602,23 @@ test "a driver who sleeps in still arrives no later than by a valid old plan" wi
     expect run == report("held_back_by_old_plan")
     expect new_plan(run).contains("2:45  waiting at Sidney")
     expect run.stdout.ends_with("Both plans are valid, and arrive at the same time.\n")
+  })
+}
+
+test "a driver sleeps in only as long as a later stop's lot has room" with scenarios {
+  with_tool(() => {
+    route = [
+      lot_json("Cedar", "7:00"),
+      lot_json("Elm", "2:00"),
+      lot_json("Pine", "5:00"),
+      dock_json("Sidney", "4:00", "14:00-18:00", "1:00"),
+    ]
+
+    trip = trip_json("06:00", route, sleep_in: "true")
+    run = run_trip(trip, "lot,full\nElm,14:00-05:00\nPine,08:00-20:00\n")
+    expect run == report("held_back_by_lot")
+    expect new_plan(run).contains("lot fills in 0:01")
+    expect new_plan(run).contains("1:31  waiting at Sidney")
   })
 }
 

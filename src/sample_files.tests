@@ -18,6 +18,7 @@ pub fn dock_json(name: Str, drive: Str, open: Str, work: Str, max_wait: Str? = n
 pub fn trip_json(
   departs: Str,
   route: [Text],
+  shift: Str = "14:00",
   between_breaks: Str = "8:00",
   weekly: Str? = none,
   used: Str? = none,
@@ -29,8 +30,8 @@ pub fn trip_json(
   sleep_in_field = sleep_in.map(value => ", \"sleep_in\": {value}") else ""
   """
     \{"start": "Yard", "departs": "{departs}",
-      "limits": \{"driving": "11:00", "shift": "14:00", "driving_between_breaks": "{between_breaks}",
-        "break_length": "0:30", "rest_length": "10:00"{weekly_limit}},
+      "limits": \{"driving": "11:00", "shift": "{shift}", "break_length": "0:30",
+        "driving_between_breaks": "{between_breaks}", "rest_length": "10:00"{weekly_limit}},
       "route": [{route.join(", ")}]{used_field}{sleep_in_field}}
     """
 }
