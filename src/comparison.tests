@@ -1,5 +1,5 @@
-import ./model
 import ./old_planner { OldPlanner, OldStop }
+import ./random_trips { random_trip }
 import ./samples { dock, lot, minutes, trip_at }
 
 test "an old itinerary that parks at a full lot is faulty, and the new one avoids it" {
@@ -56,7 +56,7 @@ test "a tie goes to a valid old itinerary just when the new one serves a dock la
 test "the search never needs the old itinerary" {
   set_time_limit(120s)
   for seed in 0..300 {
-    trip = model.random_trip(u64(seed))
+    trip = random_trip(u64(seed))
     expect compare(trip).new_plan == find_new_plan(trip)
   }
 }

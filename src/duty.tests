@@ -1,24 +1,16 @@
-import ./samples { weekly_limits }
-
-const limits = Limits {
-  driving: 660,
-  shift: 840,
-  driving_between_breaks: 480,
-  break_length: 30,
-  rest_length: 600,
-}
+import ./samples { usual_limits, weekly_limits }
 
 const tired = Duty { shift: 500, driving: 400, driving_since_break: 300 }
 
 test "a stop counts as a break or a rest only at its full length" {
-  expect tired.after_parking(29, limits) == Duty { ..tired, shift: 529 }
-  expect tired.after_parking(30, limits) == Duty { shift: 530, driving: 400 }
-  expect tired.after_parking(599, limits) == Duty { shift: 1099, driving: 400 }
-  expect tired.after_parking(600, limits) == Duty {}
+  expect tired.after_parking(29, usual_limits) == Duty { ..tired, shift: 529 }
+  expect tired.after_parking(30, usual_limits) == Duty { shift: 530, driving: 400 }
+  expect tired.after_parking(599, usual_limits) == Duty { shift: 1099, driving: 400 }
+  expect tired.after_parking(600, usual_limits) == Duty {}
 }
 
 test "a rested driver who stays parked hasn't begun a shift" {
-  expect Duty {}.after_parking(5, limits) == Duty {}
+  expect Duty {}.after_parking(5, usual_limits) == Duty {}
 }
 
 test "a long wait at a dock is no rest" {
@@ -26,7 +18,7 @@ test "a long wait at a dock is no rest" {
 }
 
 fn broken_by(duty: Duty, drive: Minutes) -> Limit? {
-  duty.after_driving(drive).broken_by(drive, limits)
+  duty.after_driving(drive).broken_by(drive, usual_limits)
 }
 
 test "each limit can be used to its last minute" {

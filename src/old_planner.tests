@@ -1,6 +1,6 @@
 import ./duty { Duty }
 import ./itinerary { Itinerary }
-import ./model
+import ./random_trips { random_trip }
 import ./samples { dock, lot, trip_at, trip_with_left }
 
 test "it stops at the last lot within reach, even if that's full" {
@@ -37,7 +37,7 @@ test "it says where it's stranded" {
 
 test "its own clock agrees with the duty clock" {
   for seed in 0..500 {
-    trip = model.random_trip(u64(seed))
+    trip = random_trip(u64(seed))
     rests = old_rests(trip) catch :stranded(_) { continue }
     fault = Itinerary.follow(trip, rests).first_fault(trip)
     expect fault is none | some((_, :lot_is_full | :waits_too_long))

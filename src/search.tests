@@ -2,6 +2,9 @@ import ./daily { day, week }
 import ./duty { Duty, WeeklyLimit }
 import ./itinerary { Itinerary }
 import ./model
+import ./random_trips {
+  long_tick, random_short_trip, random_trip, short_trip_length, with_days, with_weekly_limit,
+}
 import ./samples { dock, lot, minutes, trip_at, trip_with_left }
 
 test "a short trip has no stops" {
@@ -94,8 +97,8 @@ test "it finds the same arrival and number of stops as trying every stay" {
   set_time_limit(120s)
   var with_several_stops = 0, impossible = 0
   for seed in 0..1000 {
-    trip = model.random_trip(u64(seed))
-    expected = model.best(trip, model.Effort { tick: model.long_tick })
+    trip = random_trip(u64(seed))
+    expected = model.best(trip, model.Effort { tick: long_tick })
     expect (seed, outcome(trip)) == (seed, expected)
     if expected is none { impossible += 1 }
     if expected is some((_, 2..)) { with_several_stops += 1 }
@@ -108,8 +111,8 @@ test "it's right to the minute on short trips" {
   set_time_limit(120s)
   var with_several_stops = 0, too_late = 0
   for seed in 0..1000 {
-    trip = model.random_short_trip(u64(seed))
-    deadline = trip.departs + model.short_trip_length
+    trip = random_short_trip(u64(seed))
+    deadline = trip.departs + short_trip_length
     expected = model.best(trip, model.Effort { tick: 1, deadline })
     in_time = if outcome(trip) is some(found) and found.0 <= deadline { found } else { none }
     expect (seed, in_time) == (seed, expected)
@@ -124,9 +127,9 @@ test "it keeps a weekly limit as well as trying every stay does" {
   set_time_limit(120s)
   var held_up = 0
   for seed in 0..500 {
-    unlimited = model.random_trip(u64(seed))
-    trip = model.with_weekly_limit(unlimited, u64(seed), model.long_tick)
-    expected = model.best(trip, model.Effort { tick: model.long_tick })
+    unlimited = random_trip(u64(seed))
+    trip = with_weekly_limit(unlimited, u64(seed), long_tick)
+    expected = model.best(trip, model.Effort { tick: long_tick })
     expect (seed, outcome(trip)) == (seed, expected)
     if expected is not none and expected != outcome(unlimited) { held_up += 1 }
   }
@@ -138,9 +141,9 @@ test "it keeps a weekly limit to the minute on short trips" {
   set_time_limit(120s)
   var held_up = 0
   for seed in 0..500 {
-    unlimited = model.random_short_trip(u64(seed))
-    trip = model.with_weekly_limit(unlimited, u64(seed), 1)
-    deadline = trip.departs + model.short_trip_length
+    unlimited = random_short_trip(u64(seed))
+    trip = with_weekly_limit(unlimited, u64(seed), 1)
+    deadline = trip.departs + short_trip_length
     expected = model.best(trip, model.Effort { tick: 1, deadline })
     in_time = if outcome(trip) is some(found) and found.0 <= deadline { found } else { none }
     expect (seed, in_time) == (seed, expected)
@@ -156,14 +159,12 @@ test "it plans by the week as well as trying every stay does" {
   set_time_limit(120s)
   var over_a_week = 0, impossible = 0
   for seed in 0..500 {
-    var trip = model.with_days(model.random_trip(u64(seed)), u64(seed))
-    if seed % 2 == 0 {
-      trip = model.with_weekly_limit(trip, u64(seed), model.long_tick)
-    }
+    var trip = with_days(random_trip(u64(seed)), u64(seed))
+    if seed % 2 == 0 { trip = with_weekly_limit(trip, u64(seed), long_tick) }
 
     found = outcome(trip)
     deadline = found.map(best => best.0) else trip.departs + 3 * week
-    expected = model.best(trip, model.Effort { tick: model.long_tick, deadline, extra_stay: week })
+    expected = model.best(trip, model.Effort { tick: long_tick, deadline, extra_stay: week })
     expect (seed, found) == (seed, expected)
     if expected is none {
       impossible += 1
@@ -179,9 +180,9 @@ test "it plans by the week to the minute on short trips" {
   set_time_limit(120s)
   var with_several_stops = 0
   for seed in 0..500 {
-    var trip = model.with_days(model.random_short_trip(u64(seed)), u64(seed))
-    if seed % 2 == 0 { trip = model.with_weekly_limit(trip, u64(seed), 1) }
-    deadline = trip.departs + model.short_trip_length
+    var trip = with_days(random_short_trip(u64(seed)), u64(seed))
+    if seed % 2 == 0 { trip = with_weekly_limit(trip, u64(seed), 1) }
+    deadline = trip.departs + short_trip_length
     expected = model.best(trip, model.Effort { tick: 1, deadline })
     in_time = if outcome(trip) is some(found) and found.0 <= deadline { found } else { none }
     expect (seed, in_time) == (seed, expected)

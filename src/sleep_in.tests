@@ -1,6 +1,7 @@
 import ./daily { Stay, stay_limit }
 import ./duty { Duty, Limits }
 import ./model
+import ./random_trips { long_tick, random_short_trip, random_trip, with_days, with_weekly_limit }
 import ./samples { dock, lot, minutes, trip_at, usual_limits }
 import ./search
 
@@ -79,24 +80,24 @@ test "the longest rest can be followed by days of waiting" {
 
 // Half of the trips have days, and half have a weekly limit. Two in three get longer shifts, so
 // that they take breaks after their last rest, at lots that may fill.
-fn random_trip(seed: u64, tick: Int) -> Trip {
-  var trip = if tick == 1 { model.random_short_trip(seed) } else { model.random_trip(seed) }
+fn sleepy_trip(seed: u64, tick: Int) -> Trip {
+  var trip = if tick == 1 { random_short_trip(seed) } else { random_trip(seed) }
   if seed % 3 > 0 {
     trip.limits.driving *= 3
     trip.limits.shift *= 3
     trip.limits.rest_length *= 2
   }
 
-  if seed % 2 == 0 { trip = model.with_days(trip, seed) }
-  if seed % 4 < 2 { model.with_weekly_limit(trip, seed, tick) } else { trip }
+  if seed % 2 == 0 { trip = with_days(trip, seed) }
+  if seed % 4 < 2 { with_weekly_limit(trip, seed, tick) } else { trip }
 }
 
 test "it sleeps in as long as trying every longer stay does" {
   set_time_limit(120s)
-  tick = each(model.long_tick, 1)
+  tick = each(long_tick, 1)
   var moved = 0, held_back_by_lots = 0
   for seed in 0..1000 {
-    trip = random_trip(u64(seed), tick)
+    trip = sleepy_trip(u64(seed), tick)
     rests = search.best_rests(trip) catch _ { continue }
     plan = Itinerary.follow(trip, rests)
     deadline = if seed % 5 == 0 { plan.arrival() + seed % 7 * tick } else { none }
