@@ -1,7 +1,7 @@
 import ./daily { day, week }
 import ./duty { Duty, WeeklyLimit }
 import ./itinerary { Itinerary }
-import ./model
+import ./model { Effort }
 import ./random_trips {
   long_tick, random_short_trip, random_trip, short_trip_length, with_days, with_weekly_limit,
 }
@@ -85,109 +85,110 @@ test "the longest restart that can be asked for can be stretched as far" {
   expect best_rests(longest) == [minutes("9999:59") + week - 1, 0]
 }
 
-// The search's arrival and count of stops.
-fn outcome(trip: Trip) -> (Int, Int)? {
+// ---- The search against the slow model ----
+
+// The arrival, and the count of stops.
+type Outcome = (Int, Int)
+
+fn search_outcome(trip: Trip) -> Outcome? {
   rests = best_rests(trip) catch _ { return none }
   itinerary = Itinerary.follow(trip, rests)
   expect itinerary.first_fault(trip) is none
   (itinerary.arrival(), rests.count(rest => rest > 0))
 }
 
-test "it finds the same arrival and number of stops as trying every stay" {
-  set_time_limit(120s)
-  var with_several_stops = 0, impossible = 0
-  for seed in 0..1000 {
-    trip = random_trip(u64(seed))
-    expected = model.best(trip, model.Effort { tick: long_tick })
-    expect (seed, outcome(trip)) == (seed, expected)
-    if expected is none { impossible += 1 }
-    if expected is some((_, 2..)) { with_several_stops += 1 }
+type Scale = long_trips | short_trips | long_trips_with_days
+
+// How hard the model tries, given what the search found. On long trips with days it would take too
+// long with no deadline, so it gets the search's arrival, or three weeks if there's none.
+fn Scale.effort(self, trip: Trip, found: Outcome?) -> Effort {
+  match self {
+    :long_trips => Effort { tick: long_tick }
+    :short_trips => Effort { tick: 1, deadline: trip.departs + short_trip_length }
+    :long_trips_with_days => Effort {
+      tick: long_tick,
+      deadline: found.map(best => best.0) else trip.departs + 3 * week,
+      extra_stay: week,
+    }
+  }
+}
+
+// `outcome` is none if nothing arrives by the model's deadline.
+data Trial { seed: u64, trip: Trip, outcome: Outcome? }
+
+// Expects the search and the model to agree on so many trips. It returns them, so that a test can
+// check that enough were of the kind that it's about.
+fn agreed_trials(count: Size, scale: Scale, make_trip: fn(u64) -> Trip) -> List<Trial> {
+  var trials = List<Trial>()
+  for seed in 0..count {
+    trip = make_trip(u64(seed))
+    found = search_outcome(trip)
+    effort = scale.effort(trip, found)
+    outcome = if found is some(best) and best.0 <= effort.deadline { best } else { none }
+    expect (seed, outcome) == (seed, model.best(trip, effort))
+    trials.push(Trial { seed: u64(seed), trip, outcome })
   }
 
-  expect with_several_stops > 200 and impossible > 50
+  trials
+}
+
+fn Trial.has_several_stops(self) -> Bool { @outcome is some((_, 2..)) }
+
+// There's a plan, and it isn't the one for the same trip with no weekly limit.
+fn Trial.is_held_up(self, unlimited: Trip) -> Bool {
+  @outcome is not none and @outcome != search_outcome(unlimited)
+}
+
+fn Trial.takes_over_a_week(self) -> Bool {
+  @outcome is some((arrival, _)) and arrival > @trip.departs + week
+}
+
+// The trip with days, and for every other seed a weekly limit too.
+fn by_the_week(trip: Trip, seed: u64, tick: Int) -> Trip {
+  dated = with_days(trip, seed)
+  if seed % 2 == 0 { with_weekly_limit(dated, seed, tick) } else { dated }
+}
+
+test "it finds the same arrival and number of stops as trying every stay" {
+  set_time_limit(120s)
+  trials = agreed_trials(1000, :long_trips, random_trip)
+  expect trials.count(trial => trial.has_several_stops()) > 200
+  expect trials.count(trial => trial.outcome is none) > 50
 }
 
 test "it's right to the minute on short trips" {
   set_time_limit(120s)
-  var with_several_stops = 0, too_late = 0
-  for seed in 0..1000 {
-    trip = random_short_trip(u64(seed))
-    deadline = trip.departs + short_trip_length
-    expected = model.best(trip, model.Effort { tick: 1, deadline })
-    in_time = if outcome(trip) is some(found) and found.0 <= deadline { found } else { none }
-    expect (seed, in_time) == (seed, expected)
-    if expected is none { too_late += 1 }
-    if expected is some((_, 2..)) { with_several_stops += 1 }
-  }
-
-  expect with_several_stops > 200 and too_late > 50
+  trials = agreed_trials(1000, :short_trips, random_short_trip)
+  expect trials.count(trial => trial.has_several_stops()) > 200
+  expect trials.count(trial => trial.outcome is none) > 50
 }
 
 test "it keeps a weekly limit as well as trying every stay does" {
   set_time_limit(120s)
-  var held_up = 0
-  for seed in 0..500 {
-    unlimited = random_trip(u64(seed))
-    trip = with_weekly_limit(unlimited, u64(seed), long_tick)
-    expected = model.best(trip, model.Effort { tick: long_tick })
-    expect (seed, outcome(trip)) == (seed, expected)
-    if expected is not none and expected != outcome(unlimited) { held_up += 1 }
-  }
-
-  expect held_up > 100
+  trials =
+    agreed_trials(500, :long_trips, seed => with_weekly_limit(random_trip(seed), seed, long_tick))
+  expect trials.count(trial => trial.is_held_up(random_trip(trial.seed))) > 100
 }
 
 test "it keeps a weekly limit to the minute on short trips" {
   set_time_limit(120s)
-  var held_up = 0
-  for seed in 0..500 {
-    unlimited = random_short_trip(u64(seed))
-    trip = with_weekly_limit(unlimited, u64(seed), 1)
-    deadline = trip.departs + short_trip_length
-    expected = model.best(trip, model.Effort { tick: 1, deadline })
-    in_time = if outcome(trip) is some(found) and found.0 <= deadline { found } else { none }
-    expect (seed, in_time) == (seed, expected)
-    if expected is not none and expected != outcome(unlimited) { held_up += 1 }
-  }
-
-  expect held_up > 50
+  trials =
+    agreed_trials(500, :short_trips, seed => with_weekly_limit(random_short_trip(seed), seed, 1))
+  expect trials.count(trial => trial.is_held_up(random_short_trip(trial.seed))) > 50
 }
 
-// With no deadline the model would take too long, so it gets the search's arrival, or three weeks
-// if there's none. Every other trip has a weekly limit too.
 test "it plans by the week as well as trying every stay does" {
   set_time_limit(120s)
-  var over_a_week = 0, impossible = 0
-  for seed in 0..500 {
-    var trip = with_days(random_trip(u64(seed)), u64(seed))
-    if seed % 2 == 0 { trip = with_weekly_limit(trip, u64(seed), long_tick) }
+  trials = agreed_trials(500, :long_trips_with_days, seed => {
+    by_the_week(random_trip(seed), seed, long_tick)
+  })
 
-    found = outcome(trip)
-    deadline = found.map(best => best.0) else trip.departs + 3 * week
-    expected = model.best(trip, model.Effort { tick: long_tick, deadline, extra_stay: week })
-    expect (seed, found) == (seed, expected)
-    if expected is none {
-      impossible += 1
-    } else if deadline > trip.departs + week {
-      over_a_week += 1
-    }
-  }
-
-  expect over_a_week > 10 and impossible > 25
+  expect trials.count(trial => trial.takes_over_a_week()) > 10
+  expect trials.count(trial => trial.outcome is none) > 25
 }
 
 test "it plans by the week to the minute on short trips" {
   set_time_limit(120s)
-  var with_several_stops = 0
-  for seed in 0..500 {
-    var trip = with_days(random_short_trip(u64(seed)), u64(seed))
-    if seed % 2 == 0 { trip = with_weekly_limit(trip, u64(seed), 1) }
-    deadline = trip.departs + short_trip_length
-    expected = model.best(trip, model.Effort { tick: 1, deadline })
-    in_time = if outcome(trip) is some(found) and found.0 <= deadline { found } else { none }
-    expect (seed, in_time) == (seed, expected)
-    if expected is some((_, 2..)) { with_several_stops += 1 }
-  }
-
-  expect with_several_stops > 50
+  trials = agreed_trials(500, :short_trips, seed => by_the_week(random_short_trip(seed), seed, 1))
+  expect trials.count(trial => trial.has_several_stops()) > 50
 }
