@@ -56,7 +56,7 @@ pub fn compare(trip: Trip) -> Comparison {
   claim if result.old_plan is :valid(itinerary) { keeps_clock(trip, itinerary.visits) }
 
   old_plan = judge_old_plan(trip)
-  var new_plan = break_tie(trip, earlier_of(find_new_plan(trip), old_plan), old_plan)
+  var new_plan = break_tie(trip, find_new_plan(trip), old_plan)
   if trip.sleep_in and new_plan is :found(earliest) {
     new_plan = :found(sleep_in.later_plan(trip, earliest, old_plan.deadline()))
   }
@@ -129,14 +129,6 @@ fn find_new_plan(trip: Trip) -> NewPlan {
   prove is_valid(trip, itinerary.visits)
   if itinerary.first_fault(trip) is not none { panic("the search proposed an invalid itinerary") }
   :found(itinerary)
-}
-
-// The search is proved never to lose to a valid old itinerary. Taking the earlier of the two keeps
-// that promise even if a later search settles for less than the best.
-fn earlier_of(take new_plan: NewPlan, old_plan: OldPlan) -> NewPlan {
-  :valid(theirs) = old_plan else return new_plan
-  if new_plan is :found(ours) and ours.arrival() <= theirs.arrival() { return new_plan }
-  :found(theirs)
 }
 
 // The new plan takes the stops of a valid old one that's as good, if it would serve any dock later.

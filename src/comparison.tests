@@ -23,13 +23,6 @@ test "an old planner that cheats on a limit is caught, and isn't followed" {
   expect new_plan is :found(ours) and ours.arrival() == minutes("16:30")
 }
 
-test "a valid old itinerary stands in for a worse one, or for none" {
-  trip = trip_at("06:00", [dock("1:00")])
-  theirs = Itinerary.follow(trip, [0, 0])
-  worse = each(NewPlan.found(Itinerary.follow(trip, [1, 0])), NewPlan.unreachable(1))
-  expect earlier_of(worse, :valid(theirs)) == :found(theirs)
-}
-
 test "a tie goes to a valid old itinerary just when the new one serves a dock later" {
   // Every one of these plans starts the second dock's work at 12:00.
   route = [lot("1:00"), dock("1:00"), lot("0:30"), dock("0:30", "12:00-13:00"), lot("0:00")]
