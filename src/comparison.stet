@@ -47,8 +47,9 @@ pub fn compare(trip: Trip) -> Comparison {
 
   // Before any sleeping in, a dock is only served later than that to arrive earlier or save a stop.
   claim if not trip.sleep_in and result.old_plan is :valid(theirs) {
-    (result.new_plan is :found(ours) and rank(ours) < rank(theirs))
-      or every delay: Delay { not is_served_later(trip, result, delay) }
+    result.new_plan is :found(ours)
+      and (rank(ours) < rank(theirs)
+        or every delay: Delay { not is_served_later(trip, ours, theirs, delay) })
   }
 
   // A valid one's duty clock is right, and the margins that are printed come from that.
@@ -136,9 +137,7 @@ fn break_tie(trip: Trip, new_plan: NewPlan, old_plan: OldPlan) -> NewPlan {
   claim if new_plan is :found(ours)
       and old_plan is :valid(theirs)
       and rank(ours) == rank(theirs)
-      and any delay: Delay {
-        is_served_later(trip, Comparison { old_plan, new_plan }, delay)
-      } {
+      and any delay: Delay { is_served_later(trip, ours, theirs, delay) } {
     result == :found(theirs)
   } else {
     result == new_plan
@@ -146,10 +145,7 @@ fn break_tie(trip: Trip, new_plan: NewPlan, old_plan: OldPlan) -> NewPlan {
 
   (:found(ours), :valid(theirs)) = (new_plan, old_plan) else return new_plan
   is_tie = ours.arrival() == theirs.arrival() and ours.stop_count() == theirs.stop_count()
-  if is_tie and not Comparison { old_plan, new_plan }.delays(trip).is_empty() {
-    return :found(theirs)
-  }
-
+  if is_tie and not delays_between(trip, ours, theirs).is_empty() { return :found(theirs) }
   new_plan
 }
 
@@ -158,11 +154,28 @@ pub data Delay { place: Size, minutes: Int }
 
 // The docks that the new plan serves later, in route order. There are none unless both are valid.
 pub fn Comparison.delays(self, trip: Trip) -> List<Delay> {
-  claim every delay: Delay { result.has(delay) == is_served_later(trip, self, delay) }
+  claim if @new_plan is :found(ours) and @old_plan is :valid(theirs) {
+    every delay: Delay {
+      result.has(delay) == is_served_later(trip, ours, theirs, delay)
+    }
+  } else {
+    result.is_empty()
+  }
+
   claim every at in 1..result.size { result[at - 1].place < result[at].place }
 
   :found(ours) = @new_plan else return []
   :valid(theirs) = @old_plan else return []
+  delays_between(trip, ours, theirs)
+}
+
+fn delays_between(trip: Trip, ours: Itinerary, theirs: Itinerary) -> List<Delay> {
+  claim every delay: Delay {
+    result.has(delay) == is_served_later(trip, ours, theirs, delay)
+  }
+
+  claim every at in 1..result.size { result[at - 1].place < result[at].place }
+
   var delays = List<Delay>()
   for at, place in trip.route {
     minutes = ours.visits[at].starts_work() - theirs.visits[at].starts_work()
@@ -172,9 +185,7 @@ pub fn Comparison.delays(self, trip: Trip) -> List<Delay> {
   delays
 }
 
-spec fn is_served_later(trip: Trip, plans: Comparison, delay: Delay) -> Bool {
-  :found(ours) = plans.new_plan else return false
-  :valid(theirs) = plans.old_plan else return false
+spec fn is_served_later(trip: Trip, ours: Itinerary, theirs: Itinerary, delay: Delay) -> Bool {
   :dock(_) = trip.route.get(delay.place)?.site else return false
   our_visit = ours.visits.get(delay.place) else return false
   their_visit = theirs.visits.get(delay.place) else return false
