@@ -4,7 +4,7 @@ import ./daily { Stay, Time }
 import ./itinerary { Fault, Itinerary }
 import ./moves
 import ./old_planner { NoOldPlan }
-import ./safety { is_valid }
+import ./safety { is_valid, last_arrival, last_work_start, work_start }
 import ./search
 import ./sleep_in
 import ./trip { Trip }
@@ -68,7 +68,7 @@ pub fn compare(trip: Trip) -> Comparison {
 // The new plan never arrives later than a valid old one, even if the driver would rather sleep in.
 fn OldPlan.deadline(self) -> Time? {
   claim match self {
-    :valid(theirs) => result == safety.arrives(theirs.visits[theirs.visits.size - 1])
+    :valid(theirs) => result == last_arrival(theirs.visits)
     else => result is none
   }
 
@@ -86,16 +86,12 @@ spec fn is_best(trip: Trip, plan: NewPlan) -> Bool {
 
 // The earlier arrival is the better, and then the one with fewer stops.
 spec fn rank(itinerary: Itinerary) -> (Int, Int) {
-  visits = itinerary.visits
-  (safety.arrives(visits[visits.size - 1]), visits.count(visit => visit.resting > 0))
+  (last_arrival(itinerary.visits), itinerary.visits.count(visit => visit.resting > 0))
 }
 
 spec fn is_no_later(ours: Itinerary, theirs: Itinerary) -> Bool {
-  (our_last, their_last) =
-    (ours.visits[ours.visits.size - 1], theirs.visits[theirs.visits.size - 1])
-  safety.arrives(our_last) <= safety.arrives(their_last)
-    and safety.arrives(our_last) + our_last.waiting
-      <= safety.arrives(their_last) + their_last.waiting
+  last_arrival(ours.visits) <= last_arrival(theirs.visits)
+    and last_work_start(ours.visits) <= last_work_start(theirs.visits)
 }
 
 fn judge_old_plan(trip: Trip) -> OldPlan {
@@ -189,7 +185,5 @@ spec fn is_served_later(trip: Trip, ours: Itinerary, theirs: Itinerary, delay: D
   :dock(_) = trip.route.get(delay.place)?.site else return false
   our_visit = ours.visits.get(delay.place) else return false
   their_visit = theirs.visits.get(delay.place) else return false
-  delay.minutes > 0
-    and safety.arrives(our_visit) + our_visit.waiting
-      == safety.arrives(their_visit) + their_visit.waiting + delay.minutes
+  delay.minutes > 0 and work_start(our_visit) == work_start(their_visit) + delay.minutes
 }

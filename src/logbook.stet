@@ -1,7 +1,7 @@
 // An itinerary as a driver would log it, with one entry for each stretch of one activity.
 import ./daily { Stay, Time }
 import ./itinerary { Visit }
-import ./safety { arrives, leaves }
+import ./safety { arrives, leaves, work_start }
 
 pub type Activity = driving | working | waiting | resting
 
@@ -43,7 +43,7 @@ spec fn begins(visit: Visit, activity: Activity) -> Int {
   match activity {
     :driving => visit.from.now
     :waiting => arrives(visit)
-    :working => arrives(visit) + visit.waiting
+    :working => work_start(visit)
     :resting => leaves(visit) - visit.resting
   }
 }

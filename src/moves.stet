@@ -119,7 +119,7 @@ pub proof fn visit_is_move(place: Place, visit: Visit, stop_count: Int, limits: 
   require safety.serves(place, visit)
 
   spec truck = truck_at(visit.from, stop_count)
-  claim truck.served(place).now == safety.arrives(visit) + visit.waiting + visit.working
+  claim truck.served(place).now == safety.work_start(visit) + visit.working
   claim truck.can_visit(place, visit.resting, limits)
     == (clock_proof.clock_allows(visit, limits) and safety.stops_lawfully(place, visit))
 
@@ -175,7 +175,7 @@ pub proof fn moves_decide(trip: Trip, visits: [Visit], stays: [Int]) {
   require keeps_clock(trip, visits), stays.size == visits.size
   require every at in 0..visits.size { visits[at].resting == stays[at] }
   claim safety.is_valid(trip, visits) == is_allowed(trip, stays)
-  claim safety.arrives(visits[visits.size - 1]) == arrival_after(trip, stays)
+  claim safety.last_arrival(visits) == arrival_after(trip, stays)
   claim visits.count(visit => visit.resting > 0) == stays.count(stay => stay > 0)
 
   clock_proof.clock_decides(trip, visits)

@@ -18,8 +18,21 @@ pub spec fn is_valid(trip: Trip, visits: [Visit]) -> Bool {
 
 pub spec fn arrives(visit: Visit) -> Int { visit.from.now + visit.driving }
 
-pub spec fn leaves(visit: Visit) -> Int {
-  arrives(visit) + visit.waiting + visit.working + visit.resting
+pub spec fn work_start(visit: Visit) -> Int { arrives(visit) + visit.waiting }
+
+pub spec fn leaves(visit: Visit) -> Int { work_start(visit) + visit.working + visit.resting }
+
+// When the truck reaches the last dock's gate.
+pub spec fn last_arrival(visits: [Visit]) -> Int {
+  require visits.size > 0
+
+  arrives(visits[visits.size - 1])
+}
+
+pub spec fn last_work_start(visits: [Visit]) -> Int {
+  require visits.size > 0
+
+  work_start(visits[visits.size - 1])
 }
 
 // The visits are to each place in order, and each begins as the one before it ends.
@@ -32,7 +45,7 @@ pub spec fn covers_route(trip: Trip, visits: [Visit]) -> Bool {
 
 // The whole leg is driven, and a dock's work is done as soon as it's open.
 pub spec fn serves(place: Place, visit: Visit) -> Bool {
-  starts = arrives(visit) + visit.waiting
+  starts = work_start(visit)
   visit.driving == place.drive and match place.site {
     :lot(_) => visit.waiting == 0 and visit.working == 0
     :dock(dock) => visit.working == dock.work

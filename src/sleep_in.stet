@@ -4,7 +4,7 @@ part sleep_in_proof
 import ./clock_proof { keeps_clock }
 import ./daily { Time }
 import ./itinerary { Itinerary, Visit }
-import ./safety { arrives, is_valid }
+import ./safety { arrives, is_valid, last_arrival, work_start }
 import ./trip { Trip }
 
 // The position on the route of the stay that may grow.
@@ -45,7 +45,7 @@ pub fn later_plan(trip: Trip, take plan: Itinerary, deadline: Time?) -> Itinerar
   at = place_to_sleep(trip, plan.visits) else {
     prove every other: Itinerary {
       if is_sleeping_in(trip, plan.visits, other.visits, deadline) {
-        arrival(other.visits) == arrival(plan.visits)
+        last_arrival(other.visits) == last_arrival(plan.visits)
       }
     } by {
       same_until(trip, plan.visits, other.visits, plan.visits.size - 1)
@@ -59,8 +59,8 @@ pub fn later_plan(trip: Trip, take plan: Itinerary, deadline: Time?) -> Itinerar
 
   prove every other: Itinerary {
     if is_sleeping_in(trip, plan.visits, other.visits, deadline) {
-      arrival(other.visits) <= latest
-        and has_room(trip, plan.visits, at, arrival(other.visits) - arrival(plan.visits))
+      last_arrival(other.visits) <= latest
+        and has_room(trip, plan.visits, at, last_arrival(other.visits) - last_arrival(plan.visits))
     }
   } by {
     only_lots_matter(trip, plan.visits, other.visits, at)

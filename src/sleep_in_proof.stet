@@ -12,23 +12,15 @@ spec fn may_sleep_at(trip: Trip, plan: [Visit], at: Int) -> Bool {
     and every ahead in at..plan.size - 1 { trip.route[ahead].site is :lot(_) }
 }
 
-spec fn arrival(visits: [Visit]) -> Int {
-  require visits.size > 0
-
-  arrives(visits[visits.size - 1])
-}
-
 spec fn meets(visits: [Visit], deadline: Time?) -> Bool {
-  visits.size > 0 and if deadline is some(time) { arrival(visits) <= time } else { true }
+  visits.size > 0 and if deadline is some(time) { last_arrival(visits) <= time } else { true }
 }
 
 spec fn starts_same_work(trip: Trip, plan: [Visit], later: [Visit]) -> Bool {
   require plan.size == trip.route.size, later.size == trip.route.size
 
   every at in 0..plan.size {
-    if trip.route[at].site is :dock(_) {
-      arrives(later[at]) + later[at].waiting == arrives(plan[at]) + plan[at].waiting
-    }
+    if trip.route[at].site is :dock(_) { work_start(later[at]) == work_start(plan[at]) }
   }
 }
 
@@ -49,7 +41,9 @@ spec fn is_sleeping_in(trip: Trip, plan: [Visit], later: [Visit], deadline: Time
 // `ours` is a way to sleep in, and no other way reaches the last gate later.
 pub spec fn is_latest(trip: Trip, plan: [Visit], ours: [Visit], deadline: Time?) -> Bool {
   is_sleeping_in(trip, plan, ours, deadline) and every other: Itinerary {
-    if is_sleeping_in(trip, plan, other.visits, deadline) { arrival(other.visits) <= arrival(ours) }
+    if is_sleeping_in(trip, plan, other.visits, deadline) {
+      last_arrival(other.visits) <= last_arrival(ours)
+    }
   }
 }
 
@@ -110,7 +104,7 @@ proof fn only_lots_matter(trip: Trip, plan: [Visit], later: [Visit], at: Int) {
   require grows_only_at(trip, plan, later, at), is_valid(trip, plan)
 
   spec extra = later[at].resting - plan[at].resting
-  claim arrival(later) == arrival(plan) + extra
+  claim last_arrival(later) == last_arrival(plan) + extra
   claim if extra <= plan[plan.size - 1].waiting {
     starts_same_work(trip, plan, later) and is_valid(trip, later) == has_room(trip, plan, at, extra)
   }
