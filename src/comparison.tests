@@ -2,6 +2,17 @@ import ./old_planner { OldPlanner, OldStop }
 import ./random_trips { random_trip }
 import ./samples { dock, lot, minutes, trip_at }
 
+// `ours` arrives with `theirs` after as many stops, and starts some dock's work later.
+fn puts_off_for_nothing(trip: Trip, ours: Itinerary, theirs: Itinerary) -> Bool {
+  if ours.arrival() != theirs.arrival() or ours.stop_count() != theirs.stop_count() { return false }
+  for at, place in trip.route {
+    is_later = ours.visits[at].starts_work() > theirs.visits[at].starts_work()
+    if place.site is :dock(_) and is_later { return true }
+  }
+
+  false
+}
+
 test "an old itinerary that parks at a full lot is faulty, and the new one avoids it" {
   trip = trip_at("09:00", [lot("7:00"), lot("3:00", "18:00-05:00"), dock("3:00")])
   Comparison { old_plan, new_plan } = compare(trip)
@@ -45,11 +56,28 @@ test "a tie goes to a valid old itinerary just when the new one serves a dock la
   expect break_tie(trip, :found(ours), :faulty(theirs, 1, :lot_is_full)) == :found(ours)
 }
 
-// None of these trips has a tie that goes to the old one.
-test "the search never needs the old itinerary" {
+test "the new plan is the search's, unless that ties with a valid old one and puts off a dock" {
   set_time_limit(120s)
-  for seed in 0..300 {
-    trip = random_trip(u64(seed))
-    expect compare(trip).new_plan == find_new_plan(trip)
+
+  // The random trips draw no such tie. On this route the second dock makes the truck wait, so the
+  // first can often be served later at no cost.
+  route = [lot("8:00"), dock("4:00", "06:00-10:00"), dock("0:30", "13:00-17:00"), dock("1:00")]
+  trips = List.filled_by(300, seed => random_trip(u64(seed)))
+    + List.filled_by(24, hour => trip_at("{hour}:00", route))
+
+  var ties = 0
+  for index, trip in trips {
+    plans = compare(trip)
+    var expected = find_new_plan(trip)
+    if expected is :found(ours) and plans.old_plan is :valid(theirs) {
+      if puts_off_for_nothing(trip, ours, theirs) {
+        expected = :found(theirs)
+        ties += 1
+      }
+    }
+
+    expect (index, plans.new_plan) == (index, expected)
   }
+
+  expect ties >= 3
 }
