@@ -75,7 +75,7 @@ fn OldPlan.deadline(self) -> Time? {
   if self is :valid(itinerary) { itinerary.arrival() } else { none }
 }
 
-// `keeps_clock` holds for any itinerary that `Itinerary.follow` lays out, whatever its rests.
+// `keeps_clock` holds for any itinerary that `Itinerary.follow` lays out, whatever its stays.
 spec fn is_best(trip: Trip, plan: NewPlan) -> Bool {
   every other: Itinerary {
     if keeps_clock(trip, other.visits) and is_valid(trip, other.visits) {
@@ -95,8 +95,8 @@ spec fn is_no_later(ours: Itinerary, theirs: Itinerary) -> Bool {
 }
 
 fn judge_old_plan(trip: Trip) -> OldPlan {
-  rests = old_planner.old_rests(trip) catch reason { return :missing(reason) }
-  itinerary = Itinerary.follow(trip, rests)
+  stays = old_planner.old_stays(trip) catch reason { return :missing(reason) }
+  itinerary = Itinerary.follow(trip, stays)
   (place, fault) = itinerary.first_fault(trip) else return :valid(itinerary)
   :faulty(itinerary, place, fault)
 }
@@ -118,9 +118,9 @@ fn find_new_plan(trip: Trip) -> NewPlan {
     moves.moves_decide(trip, other.visits, other.visits.map(visit => visit.resting))
   }
 
-  rests = search.best_rests(trip) catch e { return :unreachable(e.place) }
-  itinerary = Itinerary.follow(trip, rests)
-  proof moves.moves_decide(trip, itinerary.visits, rests)
+  stays = search.best_stays(trip) catch e { return :unreachable(e.place) }
+  itinerary = Itinerary.follow(trip, stays)
+  proof moves.moves_decide(trip, itinerary.visits, stays)
 
   // The test below never fails. It stays because a driver's safety rests on this answer.
   prove is_valid(trip, itinerary.visits)

@@ -39,7 +39,7 @@ test "a tie goes to a valid old itinerary just when the new one serves a dock la
   route = [lot("1:00"), dock("1:00"), lot("0:30"), dock("0:30", "12:00-13:00"), lot("0:00")]
   trip = trip_at("06:00", route + [dock("1:00")])
   theirs = Itinerary.follow(trip, [0, 30, 0, 0, 0, 1, 0])
-  (rests, gives_way) = each<(List<Stay>, Bool)>(
+  (stays, gives_way) = each<(List<Stay>, Bool)>(
     ([0, 31, 0, 0, 0, 1, 0], true),
     ([31, 0, 0, 0, 0, 1, 0], true),   // Leaving late is a stop.
     ([30, 0, 0, 0, 0, 1, 0], false),  // No dock is later.
@@ -47,7 +47,7 @@ test "a tie goes to a valid old itinerary just when the new one serves a dock la
     ([0, 31, 0, 9, 0, 0, 0], false),  // It arrives earlier.
   )
 
-  ours = Itinerary.follow(trip, rests)
+  ours = Itinerary.follow(trip, stays)
   expect break_tie(trip, :found(ours), :valid(theirs))
     == :found(if gives_way { theirs } else { ours })
 

@@ -10,7 +10,7 @@ import ./trip { Place, Trip }
 pub data Progress { now: Time, duty: Duty }
 
 // The drive to a place and the time that's spent there, in this order. A truck that passes a lot
-// rests there for 0 minutes.
+// stays there for 0 minutes. `resting` is a stay of any length, since the log calls them all that.
 pub data Visit {
   from: Progress,
   driving: Minutes,
@@ -67,11 +67,11 @@ pub fn Visit.fault(self, place: Place, limits: Limits) -> Fault? {
 
 pub data Itinerary { visits: List<Visit> } where visits.size > 0
 
-// Follows the route, and parks at each place for as long as `rests` says.
-pub fn Itinerary.follow(trip: Trip, rests: [Stay]) -> Itinerary {
-  require rests.size == trip.route.size
+// Follows the route, and parks at each place for as long as `stays` says.
+pub fn Itinerary.follow(trip: Trip, stays: [Stay]) -> Itinerary {
+  require stays.size == trip.route.size
   claim keeps_clock(trip, result.visits)
-  claim every at in 0..rests.size { result.visits[at].resting == rests[at] }
+  claim every at in 0..stays.size { result.visits[at].resting == stays[at] }
 
   var visits = List<Visit>(), progress = Progress { now: trip.departs, duty: trip.duty }
   for at, place in trip.route {
@@ -85,7 +85,7 @@ pub fn Itinerary.follow(trip: Trip, rests: [Stay]) -> Itinerary {
     }
 
     invariant every done in 0..at {
-      safety.serves(trip.route[done], visits[done]) and visits[done].resting == rests[done]
+      safety.serves(trip.route[done], visits[done]) and visits[done].resting == stays[done]
     }
 
     invariant every done in 1..at {
@@ -93,7 +93,7 @@ pub fn Itinerary.follow(trip: Trip, rests: [Stay]) -> Itinerary {
         and ticks(visits[done - 1], visits[done].from.duty, trip.limits)
     }
 
-    visit = Visit(place, progress, rests[at])
+    visit = Visit(place, progress, stays[at])
     visits.push(visit)
     progress = visit.end(trip.limits)
   }

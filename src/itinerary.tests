@@ -1,7 +1,7 @@
 import ./samples { dock, lot, minutes, trip_at, trip_with_left }
 
-fn fault(trip: Trip, rests: [Stay]) -> (Size, Fault)? {
-  Itinerary.follow(trip, rests).first_fault(trip)
+fn fault(trip: Trip, stays: [Stay]) -> (Size, Fault)? {
+  Itinerary.follow(trip, stays).first_fault(trip)
 }
 
 test "a truck waits for a dock to open, and then works" {

@@ -31,7 +31,7 @@ fn ask(trip: Trip) -> OldAnswer {
 }
 
 // How long the old planner parks at each place on the route.
-pub fn old_rests(trip: Trip) -> List<Stay> {
+pub fn old_stays(trip: Trip) -> List<Stay> {
   claim if succeeds { result.size == trip.route.size }
 
   stops = match ask(trip) {
@@ -40,15 +40,15 @@ pub fn old_rests(trip: Trip) -> List<Stay> {
     :stranded(_) => fail NoOldPlan.broken("it's stranded at a place that isn't on the route")
   }
 
-  var rests: List<Stay> = List.filled(trip.route.size, 0), previous = -1
+  var stays: List<Stay> = List.filled(trip.route.size, 0), previous = -1
   for OldStop { place, minutes } in stops {
-    if not previous < place < rests.size {
+    if not previous < place < stays.size {
       fail NoOldPlan.broken("its stops aren't in order along the route")
     }
 
-    rests[place] = Stay.of(minutes) else fail NoOldPlan.broken("it stops for {minutes} minutes")
+    stays[place] = Stay.of(minutes) else fail NoOldPlan.broken("it stops for {minutes} minutes")
     previous = place
   }
 
-  rests
+  stays
 }

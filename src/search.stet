@@ -1,4 +1,4 @@
-// Finds the rests that give the earliest arrival, and among those the fewest stops.
+// Finds the stays that give the earliest arrival, and among those the fewest stops.
 //
 // It moves along the route with every way of getting this far that could still turn out best. At
 // each lot a truck may pass, or park for any number of minutes. The route's hours repeat in a
@@ -238,7 +238,7 @@ fn departures(arrivals: [Arrival], at: Size, trip: Trip, cycle: Cycle) -> Fronti
 pub data Unreachable { place: Size }
 
 // How long to park at each place on the route.
-pub fn best_rests(trip: Trip) -> List<Stay> {
+pub fn best_stays(trip: Trip) -> List<Stay> {
   claim if succeeds { result.size == trip.route.size and is_allowed(trip, result) }
 
   // If any stays are allowed, it finds some that arrive no later, and with no more stops in a tie.
@@ -278,21 +278,21 @@ pub fn best_rests(trip: Trip) -> List<Stay> {
 }
 
 fn stays_of(last_stop: Frozen<Stop>?, count: Size) -> List<Stay> {
-  claim result == stays(last_stop, count)
+  claim result == stay_list(last_stop, count)
 
-  var rests: List<Stay> = List.filled(count, 0), next = last_stop
+  var stays: List<Stay> = List.filled(count, 0), next = last_stop
   while next is some(stop) {
-    invariant rests.size == count and every place in 0..count {
+    invariant stays.size == count and every place in 0..count {
       if next is some(ahead) and place <= ahead.place {
-        rests[place] == 0 and stay_at(last_stop, place) == stay_at(next, place)
+        stays[place] == 0 and stay_at(last_stop, place) == stay_at(next, place)
       } else {
-        rests[place] == stay_at(last_stop, place)
+        stays[place] == stay_at(last_stop, place)
       }
     }
 
-    rests[stop.place] = stop.minutes
+    stays[stop.place] = stop.minutes
     next = stop.earlier
   }
 
-  rests
+  stays
 }

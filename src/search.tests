@@ -8,81 +8,81 @@ import ./random_trips {
 import ./samples { dock, lot, minutes, trip_at, trip_with_left }
 
 test "a short trip has no stops" {
-  expect best_rests(trip_at("06:00", [lot("4:00"), dock("4:00")])) == [0, 0, 0]
+  expect best_stays(trip_at("06:00", [lot("4:00"), dock("4:00")])) == [0, 0, 0]
 }
 
 test "it stops early when the last lot within reach will be full" {
   route = [lot("5:00"), lot("4:00", "19:00-05:00"), lot("1:30", "18:00-05:00"), dock("3:00")]
-  expect best_rests(trip_at("09:00", route)) == [0, 600, 0, 30, 0]
+  expect best_stays(trip_at("09:00", route)) == [0, 600, 0, 30, 0]
 }
 
 test "it rests longer, until the next lot has room" {
   route = [lot("8:00"), lot("7:00", "20:00-09:07"), dock("3:00")]
-  expect best_rests(trip_at("06:00", route)) == [0, minutes("12:07"), 30, 0]
+  expect best_stays(trip_at("06:00", route)) == [0, minutes("12:07"), 30, 0]
 }
 
 test "it leaves later, so that a wait at a dock doesn't use up the shift" {
   route = [dock("1:00", "12:00-14:00"), dock("2:00")]
-  expect best_rests(trip_at("00:00", route)) is [60..=660, 0, 0]
+  expect best_stays(trip_at("00:00", route)) is [60..=660, 0, 0]
 }
 
 test "it sleeps on at a lot when the dock won't let it wait" {
   route = [lot("8:00"), dock("4:00", "09:00-12:00", max_wait: 15)]
-  rests = best_rests(trip_at("06:00", route))
-  expect rests.sum() == minutes("14:45")
+  stays = best_stays(trip_at("06:00", route))
+  expect stays.sum() == minutes("14:45")
 }
 
 test "it stops for less than a break when only that fits the shift" {
   duty = Duty { shift: minutes("12:50") }
   route = [dock("1:00", "07:10-08:00", max_wait: 0)]
-  expect best_rests(trip_at("06:00", route, duty)) == [10, 0]
+  expect best_stays(trip_at("06:00", route, duty)) == [10, 0]
 }
 
 test "a driver who is out of hours rests first" {
   duty = Duty { shift: 900, driving: 700 }
-  expect best_rests(trip_at("06:00", [dock("0:01")], duty)) == [600, 0]
+  expect best_stays(trip_at("06:00", [dock("0:01")], duty)) == [600, 0]
 }
 
 test "a rest can be stretched by a minute short of a day" {
   trip = trip_at("06:00", [dock("0:01", "16:00-16:01", max_wait: 0)], Duty { shift: 900 })
-  expect best_rests(trip) == [600 + day - 1, 0]
+  expect best_stays(trip) == [600 + day - 1, 0]
 }
 
 test "the longest rest that can be asked for can still be stretched" {
   trip = trip_at("06:00", [dock("0:01", "05:00-05:01", max_wait: 0)], Duty { shift: 900 })
   longest = Trip { ..trip, limits: Limits { ..trip.limits, rest_length: minutes("9999:59") } }
-  expect best_rests(longest) == [416 * day + minutes("22:59"), 0]
+  expect best_stays(longest) == [416 * day + minutes("22:59"), 0]
 }
 
 test "it names the first place that can't be reached" {
-  expect best_rests(trip_at("06:00", [lot("1:00"), lot("8:01"), dock("1:00")])) fails Unreachable {
+  expect best_stays(trip_at("06:00", [lot("1:00"), lot("8:01"), dock("1:00")])) fails Unreachable {
     place: 2,
   }
 
   always_full = [lot("5:00", "00:00-24:00"), dock("5:00")]
-  expect best_rests(trip_at("06:00", always_full)) fails Unreachable { place: 2 }
+  expect best_stays(trip_at("06:00", always_full)) fails Unreachable { place: 2 }
 }
 
 test "it restarts before the week runs out, if that's the last lot with room" {
   route = [lot("2:00"), lot("5:00", "00:00-24:00"), dock("3:00")]
-  expect best_rests(trip_with_left("9:59", "06:00", route)) == [0, minutes("34:00"), 0, 0]
+  expect best_stays(trip_with_left("9:59", "06:00", route)) == [0, minutes("34:00"), 0, 0]
 }
 
 test "it leaves late, so that a wait at a dock doesn't use up the week" {
   route = [dock("1:00", "09:00-17:00", "2:00"), dock("5:00")]
-  expect best_rests(trip_with_left("8:00", "05:00", route)) == [180, 0, 0]
+  expect best_stays(trip_with_left("8:00", "05:00", route)) == [180, 0, 0]
 }
 
 test "a rest can be stretched by a minute short of a week" {
   trip = trip_at("Mon 06:00", [dock("0:01", "Mon_16:00-16:01", max_wait: 0)], Duty { shift: 900 })
-  expect best_rests(trip) == [600 + week - 1, 0]
+  expect best_stays(trip) == [600 + week - 1, 0]
 }
 
 test "the longest restart that can be asked for can be stretched as far" {
   trip = trip_with_left("0:00", "Mon 06:00", [dock("0:01", "Thu_21:59-22:00", max_wait: 0)])
   weekly = WeeklyLimit { on_duty: 70 * 60, restart_length: minutes("9999:59") }
   longest = Trip { ..trip, limits: Limits { ..trip.limits, weekly } }
-  expect best_rests(longest) == [minutes("9999:59") + week - 1, 0]
+  expect best_stays(longest) == [minutes("9999:59") + week - 1, 0]
 }
 
 // ---- The search against the slow model ----
@@ -91,10 +91,10 @@ test "the longest restart that can be asked for can be stretched as far" {
 type Outcome = (Int, Int)
 
 fn search_outcome(trip: Trip) -> Outcome? {
-  rests = best_rests(trip) catch _ { return none }
-  itinerary = Itinerary.follow(trip, rests)
+  stays = best_stays(trip) catch _ { return none }
+  itinerary = Itinerary.follow(trip, stays)
   expect itinerary.first_fault(trip) is none
-  (itinerary.arrival(), rests.count(rest => rest > 0))
+  (itinerary.arrival(), stays.count(stay => stay > 0))
 }
 
 type Scale = long_trips | short_trips | long_trips_with_days

@@ -13,15 +13,15 @@ spec fn stay_at(last_stop: Frozen<Stop>?, place: Int) -> Int {
 }
 
 // How long these stops park at each of the first `count` places.
-spec fn stays(last_stop: Frozen<Stop>?, count: Int) -> [Int] {
+spec fn stay_list(last_stop: Frozen<Stop>?, count: Int) -> [Int] {
   range_list(0, count).map(place => stay_at(last_stop, place))
 }
 
 // These stops take a truck through the first `count` places without a fault, and leave it so.
 spec fn leads_to(trip: Trip, count: Int, last_stop: Frozen<Stop>?, truck: Truck) -> Bool {
   (if last_stop is some(stop) { stop.place < count } else { true })
-    and is_allowed(trip, stays(last_stop, count))
-    and truck_after(trip, stays(last_stop, count)) == truck
+    and is_allowed(trip, stay_list(last_stop, count))
+    and truck_after(trip, stay_list(last_stop, count)) == truck
 }
 
 spec fn Candidate.is_real(self, trip: Trip, count: Int) -> Bool {
@@ -73,7 +73,7 @@ proof fn leaving_is_real(
 
   claim leads_to(trip, at + 1, last_stop, arrival.after_stay(trip, at, stay))
 
-  prove stays(last_stop, at + 1)[..at] == stays(arrival.last_stop, at)
+  prove stay_list(last_stop, at + 1)[..at] == stay_list(arrival.last_stop, at)
 }
 
 // Some candidate beats this truck, so nothing is lost by leaving it out.

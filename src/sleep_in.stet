@@ -74,9 +74,9 @@ pub fn later_plan(trip: Trip, take plan: Itinerary, deadline: Time?) -> Itinerar
     if not finds_room(trip, plan.visits, at, extra) { continue }
 
     // This fits in a Stay if the plan arrives first, or a stay that's a week shorter would beat it.
-    var rests = plan.visits.map(visit => visit.resting)
-    rests[at] += extra
-    later = Itinerary.follow(trip, rests)
+    var stays = plan.visits.map(visit => visit.resting)
+    stays[at] += extra
+    later = Itinerary.follow(trip, stays)
     proof only_lots_matter(trip, plan.visits, later.visits, at)
 
     // The test below never fails. It stays because a driver's safety rests on this answer.

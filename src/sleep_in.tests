@@ -6,8 +6,8 @@ import ./samples { dock, lot, minutes, trip_at, usual_limits }
 import ./search
 
 // The stays of a valid plan, once the driver has slept in.
-fn slept(trip: Trip, rests: [Stay], deadline: Time? = none) -> List<Stay> {
-  plan = Itinerary.follow(trip, rests)
+fn slept(trip: Trip, stays: [Stay], deadline: Time? = none) -> List<Stay> {
+  plan = Itinerary.follow(trip, stays)
   if plan.first_fault(trip) is not none { panic("the test's plan isn't valid") }
   later_plan(trip, plan, deadline).visits.map(visit => visit.resting)
 }
@@ -73,9 +73,9 @@ test "the longest rest can be followed by days of waiting" {
   route = [lot("8:00", "Wed-Mon_00:00-24:00 Tue_00:02-24:00"), dock("1:00", "Mon_06:00-07:00")]
   limits = Limits { ..usual_limits, rest_length: minutes("9999:59") }
   trip = Trip { ..trip_at("Mon 00:00", route, Duty { shift: 840 }), limits }
-  rests = search.best_rests(trip)
-  expect rests[0] + Itinerary.follow(trip, rests).visits[2].waiting >= stay_limit
-  expect slept(trip, rests) == [rests[0] + 1, 30, 0]
+  stays = search.best_stays(trip)
+  expect stays[0] + Itinerary.follow(trip, stays).visits[2].waiting >= stay_limit
+  expect slept(trip, stays) == [stays[0] + 1, 30, 0]
 }
 
 // Half of the trips have days, and half have a weekly limit. Two in three get longer shifts, so
@@ -98,13 +98,13 @@ test "it sleeps in as long as trying every longer stay does" {
   var moved = 0, held_back_by_lots = 0
   for seed in 0..1000 {
     trip = sleepy_trip(u64(seed), tick)
-    rests = search.best_rests(trip) catch _ { continue }
-    plan = Itinerary.follow(trip, rests)
+    stays = search.best_stays(trip) catch _ { continue }
+    plan = Itinerary.follow(trip, stays)
     deadline = if seed % 5 == 0 { plan.arrival() + seed % 7 * tick } else { none }
-    expected = model.slept_in(trip, rests.map(stay => Int(stay)), deadline)
-    expect (seed, slept(trip, rests, deadline).map(stay => Int(stay))) == (seed, expected)
+    expected = model.slept_in(trip, stays.map(stay => Int(stay)), deadline)
+    expect (seed, slept(trip, stays, deadline).map(stay => Int(stay))) == (seed, expected)
 
-    extra = expected.sum() - rests.sum()
+    extra = expected.sum() - stays.sum()
     if extra > 0 { moved += 1 }
     if deadline is none and 0 < extra < plan.visits[plan.visits.size - 1].waiting {
       held_back_by_lots += 1
