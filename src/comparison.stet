@@ -1,6 +1,5 @@
 // Runs both planners, and judges what each proposes by the same rules. Neither is trusted.
 import ./clock_proof { keeps_clock }
-import ./daily { Stay, Time }
 import ./itinerary { Fault, Itinerary }
 import ./moves
 import ./old_planner { NoOldPlan }
@@ -8,6 +7,7 @@ import ./safety { is_valid, last_arrival, last_work_start, work_start }
 import ./search
 import ./sleep_in
 import ./trip { Trip }
+import ./units { Stay, Time }
 
 pub type OldPlan =
   | valid(Itinerary)

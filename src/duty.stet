@@ -1,5 +1,5 @@
 // The duty clock, which tracks how much of each limit a driver has used.
-import ./daily { Minutes, Stay }
+import ./units { Minutes, Stay }
 
 pub data WeeklyLimit {
   on_duty: Minutes,         // the most driving, working and waiting by the end of any drive

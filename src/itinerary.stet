@@ -1,10 +1,11 @@
 // An itinerary is a visit to each place on the route. The only choice in it is how long to park at
 // each lot, so that's all that a planner gives. The times and the duty clock are worked out here.
 import ./clock_proof { clock_allows, keeps_clock, ticks }
-import ./daily { Minutes, Stay, Time }
 import ./duty { Duty, Limit, Limits }
+import ./periods
 import ./safety
 import ./trip { Place, Trip }
+import ./units { Minutes, Stay, Time }
 
 // The time and the duty clock as a truck leaves a place.
 pub data Progress { now: Time, duty: Duty }
@@ -25,7 +26,7 @@ pub fn Visit.new(place: Place, from: Progress, resting: Stay) -> Visit {
   (waiting, working) = match place.site {
     :lot(_) => (0, 0)
     :dock(dock) => (
-      daily.until_start(dock.open, from.now + place.drive) else panic("a dock has hours"),
+      periods.until_start(dock.open, from.now + place.drive) else panic("a dock has hours"),
       dock.work,
     )
   }
@@ -55,7 +56,7 @@ pub fn Visit.fault(self, place: Place, limits: Limits) -> Fault? {
 
   if @duty_on_arrival().broken_by(@driving, limits) is some(limit) { return :over_limit(limit) }
   match place.site {
-    :lot(full) => if @resting > 0 and daily.covers(full, @arrives()) { return :lot_is_full }
+    :lot(full) => if @resting > 0 and periods.covers(full, @arrives()) { return :lot_is_full }
     :dock(dock) => {
       if @resting > 0 { return :parks_at_dock }
       if dock.max_wait is some(longest) and @waiting > longest { return :waits_too_long }

@@ -1,7 +1,7 @@
 // An itinerary as a driver would log it, with one entry for each stretch of one activity.
-import ./daily { Stay, Time }
 import ./itinerary { Visit }
 import ./safety { arrives, leaves, work_start }
+import ./units { Stay, Time }
 
 pub type Activity = driving | working | waiting | resting
 

@@ -1,7 +1,7 @@
 // The truckers' pooled notes on when lots are full.
 import csv
 import unicode
-import ./daily { Period }
+import ./periods { Period }
 
 pub type LotName = Text
   where not it.is_blank(), "can't be blank",

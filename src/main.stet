@@ -5,8 +5,8 @@ import cli
 import io
 import system
 import ./comparison
-import ./daily { Period }
 import ./lot_notes { LotNotes, Note, counts_as, lot_key }
+import ./periods { Period }
 import ./report
 import ./trip { Trip }
 import ./trip_file

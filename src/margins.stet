@@ -1,10 +1,12 @@
 // Puts into words how much there is to spare as a truck pulls in at a stop.
 import ./clock_proof { clock_allows, keeps_clock }
-import ./daily { Period, Time, length_text }
 import ./duty { Limit, Limits }
 import ./itinerary { Visit }
+import ./periods { Period }
 import ./safety
+import ./time_text { length_text }
 import ./trip { Place, Trip }
+import ./units { Time }
 
 pub type DrivingMargin =
   | within(limit: Limit, minutes: Int)
@@ -45,13 +47,13 @@ pub fn place_margin(visit: Visit, place: Place) -> Text {
     :lot(full) => lot_margin(full, visit.arrives())
     :dock(_) if visit.waiting > 0 => "dock opens in {length_text(visit.waiting)}"
     :dock(dock) => {
-      left = daily.until_end(dock.open, visit.arrives()) else return "dock is always open"
+      left = periods.until_end(dock.open, visit.arrives()) else return "dock is always open"
       "dock closes in {length_text(left)}"
     }
   }
 }
 
 fn lot_margin(full: [Period], now: Time) -> Text {
-  left = daily.until_start(full, now) else return "no notes on this lot"
+  left = periods.until_start(full, now) else return "no notes on this lot"
   if left == 0 { "lot is FULL" } else { "lot fills in {length_text(left)}" }
 }

@@ -1,8 +1,9 @@
 // A slow planner that's written from the rules alone, for the search and sleeping in to be compared
 // with. It shares no logic with them, and tries every stay in steps of one tick.
-import ./daily { Days, day, week }
 import ./duty { Limits }
+import ./periods { Days }
 import ./trip { Place, Trip }
+import ./units { day, week }
 
 // The model takes steps of `tick`, and gives up on a truck that isn't there by `deadline`. It
 // tries stays of up to `extra_stay` more than a rest or a restart.

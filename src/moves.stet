@@ -1,9 +1,9 @@
 // A trip as a series of moves, each to the next place on the route. It's only for proofs. The
 // search is proved in these terms, and `moves_decide` ties them to the rules in safety.stet.
 import ./clock_proof { keeps_clock }
-import ./daily { Cycle, Stay, minute_in }
 import ./duty { Limits }
 import ./itinerary { Progress, Visit }
+import ./periods { Cycle, minute_in }
 import ./safety
 import ./trip { Place, Trip }
 
@@ -34,7 +34,7 @@ pub spec fn Truck.minute(self, cycle: Cycle) -> Int { minute_in(cycle, @now) }
 spec fn wait_at(place: Place, time: Int) -> Int {
   match place.site {
     :lot(_) => 0
-    :dock(dock) => daily.until_start(dock.open, minute_in(place.cycle(), time)) else 0
+    :dock(dock) => periods.until_start(dock.open, minute_in(place.cycle(), time)) else 0
   }
 }
 
@@ -72,7 +72,7 @@ pub spec fn Truck.can_visit(self, place: Place, stay: Int, limits: Limits) -> Bo
       and @shift + place.drive <= limits.shift
       and if limits.weekly is some(limit) { @weekly + place.drive <= limit.on_duty } else { true })
   is_in_reach and match place.site {
-    :lot(full) => stay == 0 or not daily.is_within(full, minute_in(place.cycle(), arrives))
+    :lot(full) => stay == 0 or not periods.is_within(full, minute_in(place.cycle(), arrives))
     :dock(dock) => stay == 0
       and if dock.max_wait is some(longest) { wait_at(place, arrives) <= longest } else { true }
   }
@@ -126,15 +126,15 @@ pub proof fn visit_is_move(place: Place, visit: Visit, stop_count: Int, limits: 
   arrives = safety.arrives(visit)
   minute = minute_in(place.cycle(), arrives)
   match place.site {
-    :lot(full) => daily.hours_repeat(full, arrives, minute)
+    :lot(full) => periods.hours_repeat(full, arrives, minute)
 
     // Both waits end as the dock first opens, so neither is the shorter.
     :dock(dock) => {
       wait = wait_at(place, arrives)
-      daily.hours_repeat(dock.open, arrives + visit.waiting, minute + visit.waiting)
-      daily.hours_repeat(dock.open, arrives + wait, minute + wait)
-      prove daily.is_within(dock.open, minute + visit.waiting)
-      prove daily.is_within(dock.open, arrives + wait)
+      periods.hours_repeat(dock.open, arrives + visit.waiting, minute + visit.waiting)
+      periods.hours_repeat(dock.open, arrives + wait, minute + wait)
+      prove periods.is_within(dock.open, minute + visit.waiting)
+      prove periods.is_within(dock.open, arrives + wait)
       prove wait == visit.waiting
     }
   }

@@ -1,8 +1,8 @@
 // Asks the old planner, python/last_lot.py, where it would stop. old_planner.py answers the port.
 import glue
 import tasks
-import ./daily { Stay }
 import ./trip { Trip }
+import ./units { Stay }
 
 // A place on the route and the minutes to park there. Nothing about them has been checked.
 pub data OldStop { place: Int, minutes: Int }

@@ -2,9 +2,10 @@
 // so all of its times are whole ticks of two hours. A short trip is timed to the minute, and its
 // hours begin within an hour of leaving.
 import random
-import ./daily { Days, Period, day }
 import ./duty { Duty, Limits, WeeklyLimit }
+import ./periods { Days, Period }
 import ./trip { Dock, Place, Trip }
+import ./units { day }
 
 pub const long_tick = 120
 pub const short_trip_length = 60

@@ -2,10 +2,10 @@
 import printf
 import unicode
 import ./comparison { Comparison, Delay, NewPlan, OldPlan }
-import ./daily { length_text }
 import ./itinerary { Fault, Itinerary }
 import ./logbook { Activity, Entry, Logbook }
 import ./margins
+import ./time_text { length_text }
 import ./trip { Trip }
 
 pub fn text(trip: Trip, plans: Comparison) -> Text {

@@ -1,8 +1,8 @@
 import glue
-import ./daily { Stay }
 import ./old_planner { OldPlanner, OldStop }
 import ./samples { dock, lot, trip_at, trip_with_left }
 import ./trip { Place }
+import ./units { Stay }
 
 fn printed_lines() -> List<Text> {
   trip = trip_at("06:00", [lot("5:00"), dock("5:00", "17:00-18:00", max_wait: 0)])

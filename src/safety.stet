@@ -1,7 +1,7 @@
 // What makes an itinerary valid, in the driver's terms. These rules look only at the minutes that
 // were spent, and never at the duty clock, so a slip in the clock can't hide in them.
-import ./daily
 import ./itinerary { Visit }
+import ./periods
 import ./trip { Place, Trip }
 
 pub spec fn is_valid(trip: Trip, visits: [Visit]) -> Bool {
@@ -49,15 +49,15 @@ pub spec fn serves(place: Place, visit: Visit) -> Bool {
   visit.driving == place.drive and match place.site {
     :lot(_) => visit.waiting == 0 and visit.working == 0
     :dock(dock) => visit.working == dock.work
-      and daily.is_within(dock.open, starts)
-      and every sooner in arrives(visit)..starts { not daily.is_within(dock.open, sooner) }
+      and periods.is_within(dock.open, starts)
+      and every sooner in arrives(visit)..starts { not periods.is_within(dock.open, sooner) }
   }
 }
 
 // The truck only parks at a lot that isn't full as it pulls in, and keeps to a dock's longest wait.
 pub spec fn stops_lawfully(place: Place, visit: Visit) -> Bool {
   match place.site {
-    :lot(full) => visit.resting == 0 or not daily.is_within(full, arrives(visit))
+    :lot(full) => visit.resting == 0 or not periods.is_within(full, arrives(visit))
     :dock(dock) => visit.resting == 0
       and if dock.max_wait is some(longest) { visit.waiting <= longest } else { true }
   }

@@ -1,7 +1,9 @@
 // Short ways to write a trip in a test.
-import ./daily { Length, Minutes, Period, TimeOfDay }
 import ./duty { Duty, Limits, WeeklyLimit }
+import ./periods { Period }
+import ./time_text { Length, TimeOfDay }
 import ./trip { Dock, Place, Trip }
+import ./units { Minutes }
 
 pub const usual_limits = Limits {
   driving: 11 * 60,
@@ -18,10 +20,10 @@ pub const weekly_limits = Limits {
 
 pub fn minutes(text: Str) -> Minutes { (Length.read(text) else panic("not a length")).minutes }
 
+pub fn period(text: Str) -> Period { Period.read(text) else panic("not a period") }
+
 // Spaces part the periods, so one with days is written as Mon-Fri_06:00-14:00.
-fn hours(text: Str) -> List<Period> {
-  text.words().map(word => Period.read(word.replace("_", " ")) else panic("not a period"))
-}
+fn hours(text: Str) -> List<Period> { text.words().map(word => period(word.replace("_", " "))) }
 
 pub fn lot(drive: Str, full: Str = "") -> Place {
   Place { name: "Lot", drive: minutes(drive), site: :lot(hours(full)) }

@@ -10,12 +10,13 @@
 // the candidates are complete: for any allowed way of getting this far, one of them beats it.
 part search_proof
 
-import ./daily { Cycle, Stay }
 import ./duty { Limits }
 import ./itinerary { Progress, Visit }
 import ./moves { Truck, is_allowed, truck_after, truck_at }
+import ./periods { Cycle }
 import ./safety
 import ./trip { Trip }
+import ./units { Stay }
 
 // Candidates share the stops that they have in common.
 type Stop { place: Size, minutes: Stay, earlier: Frozen<Stop>? }
@@ -163,7 +164,7 @@ fn Frontier.drive_to(self, at: Size, trip: Trip) -> List<Arrival> {
 fn Arrival.has_room(self, at: Size, trip: Trip) -> Bool {
   claim if @is_real(trip, at) { result == @can_park(trip, at) }
 
-  trip.route[at].site is :lot(full) and not daily.covers(full, @visit.arrives())
+  trip.route[at].site is :lot(full) and not periods.covers(full, @visit.arrives())
 }
 
 // Every worthwhile way to leave the place at position `at`.
@@ -200,7 +201,7 @@ fn departures(arrivals: [Arrival], at: Size, trip: Trip, cycle: Cycle) -> Fronti
       frontier,
       arrival.truck().served(trip.route[at]),
       longest_stop,
-      daily.stay_limit,
+      units.stay_limit,
       trip.limits,
     )
 

@@ -1,4 +1,3 @@
-import ./daily { day, week }
 import ./duty { Duty, WeeklyLimit }
 import ./itinerary { Itinerary }
 import ./model { Effort }
@@ -6,6 +5,7 @@ import ./random_trips {
   long_tick, random_short_trip, random_trip, short_trip_length, with_days, with_weekly_limit,
 }
 import ./samples { dock, lot, minutes, trip_at, trip_with_left }
+import ./units { day, week }
 
 test "a short trip has no stops" {
   expect best_stays(trip_at("06:00", [lot("4:00"), dock("4:00")])) == [0, 0, 0]

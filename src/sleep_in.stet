@@ -2,10 +2,11 @@
 part sleep_in_proof
 
 import ./clock_proof { keeps_clock }
-import ./daily { Time }
 import ./itinerary { Itinerary, Visit }
+import ./periods
 import ./safety { arrives, is_valid, last_arrival, work_start }
 import ./trip { Trip }
+import ./units { Time }
 
 // The position on the route of the stay that may grow.
 fn place_to_sleep(trip: Trip, visits: [Visit]) -> Size? {
@@ -29,7 +30,7 @@ fn finds_room(trip: Trip, visits: [Visit], at: Size, extra: Time) -> Bool {
   for ahead in at + 1..visits.size {
     visit = visits[ahead]
     if visit.resting > 0 and trip.route[ahead].site is :lot(full) {
-      if daily.covers(full, visit.arrives() + extra) { return false }
+      if periods.covers(full, visit.arrives() + extra) { return false }
     }
   }
 

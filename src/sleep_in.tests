@@ -1,9 +1,9 @@
-import ./daily { Stay, stay_limit }
 import ./duty { Duty, Limits }
 import ./model
 import ./random_trips { long_tick, random_short_trip, random_trip, with_days, with_weekly_limit }
 import ./samples { dock, lot, minutes, trip_at, usual_limits }
 import ./search
+import ./units { Stay, stay_limit }
 
 // The stays of a valid plan, once the driver has slept in.
 fn slept(trip: Trip, stays: [Stay], deadline: Time? = none) -> List<Stay> {

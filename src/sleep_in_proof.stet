@@ -52,7 +52,7 @@ spec fn has_room(trip: Trip, plan: [Visit], at: Int, extra: Int) -> Bool {
 
   every ahead in at + 1..plan.size {
     if plan[ahead].resting > 0 and trip.route[ahead].site is :lot(full) {
-      not daily.is_within(full, arrives(plan[ahead]) + extra)
+      not periods.is_within(full, arrives(plan[ahead]) + extra)
     }
   }
 }

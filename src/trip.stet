@@ -1,6 +1,8 @@
 // What the driver asks for: a fixed route, the limits to keep, and when they can leave.
-import ./daily { Cycle, MinuteOfWeek, Minutes, Period, Time, TimeOfDay, day }
 import ./duty { Duty, Limits }
+import ./periods { Cycle, Period }
+import ./time_text { TimeOfDay }
+import ./units { MinuteOfWeek, Minutes, Time, day }
 
 pub data Dock {
   open: List<Period>,

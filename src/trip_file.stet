@@ -1,9 +1,11 @@
 // Reads a trip from its JSON file.
 import json { Json }
-import ./daily { Length, Minutes, Period, TimeOfDay }
 import ./duty { Duty, Limits, WeeklyLimit }
 import ./lot_notes { LotNotes, counts_as, lot_key }
+import ./periods { Period }
+import ./time_text { Length, TimeOfDay }
 import ./trip { Dock, Place, Trip }
+import ./units { Minutes }
 
 type Name = Text where not it.is_blank(), "can't be blank"
 type OpenHours = List<Period> where it.size > 0, "needs at least one period"
