@@ -75,7 +75,7 @@ const padding = ascii_set(" \t")
 // Counting colons first spares most rows from being read twice.
 fn has_more_periods(row: [Text], most: Int) -> Bool {
   row.count(cell => cell.has(':')) > most
-    and row.count(cell => Period.read(cell.trim_chars(padding)) is not none) > most
+    and row.count(cell => periods.looks_like_period(cell.trim_chars(padding))) > most
 }
 
 // CSV reads all that's between two stray quotes, such as ditto marks, as one cell. That may take in

@@ -32,17 +32,22 @@ fn read_hours(text: Str) -> Period? {
   Period { start, length: try PeriodLength.of(end - start + if end < start { day } else { 0 }) }
 }
 
-// Reads "18:00-05:00" or "Sat 8:00-12:00" on the 24-hour clock.
-pub fn Period.read(text: Str) -> Period? {
+// Reads "18:00-05:00" or "Sat 8:00-12:00". It takes "8:00-5:00" as all night, though no file may
+// hold that. Refusing it is left to PeriodText, since `looks_like_period` has to recognize it.
+pub fn Period.read_as_24_hour(text: Str) -> Period? {
   (days, some(hours)) = text.cut(' ') else return read_hours(text)
   Period { ..try read_hours(hours), days: try read_days(days) }
 }
+
+// It's written as a period, even if a file would be refused for its 12-hour times. The check for a
+// period in the wrong column of the notes relies on that, or it would ignore "4:00-2:00" there.
+pub fn looks_like_period(text: Str) -> Bool { Period.read_as_24_hour(text) is not none }
 
 // Whoever writes 8:00-5:00 most likely means five in the afternoon, and not all night.
 fn looks_like_12_hour(text: Str) -> Bool {
   (_, some(end)) = text.cut_last('-') else return false
   end.size == "H:MM".size
-    and Period.read(text) is some(period)
+    and Period.read_as_24_hour(text) is some(period)
     and period.start < 13 * 60
     and period.start + period.length > day
 }
@@ -56,5 +61,5 @@ pub Period is StandIn {
   rejection = "must be two different times of day, such as 18:00-05:00 or 00:00-24:00, after any days, such as Sat or Mon-Fri"
 
   fn stand_in(self) -> PeriodText { "{self}" }
-  fn from_stand_in(take text: PeriodText) -> Period? { Period.read(text) }
+  fn from_stand_in(take text: PeriodText) -> Period? { Period.read_as_24_hour(text) }
 }

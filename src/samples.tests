@@ -20,7 +20,7 @@ pub const weekly_limits = Limits {
 
 pub fn minutes(text: Str) -> Minutes { (Length.read(text) else panic("not a length")).minutes }
 
-pub fn period(text: Str) -> Period { Period.read(text) else panic("not a period") }
+pub fn period(text: Str) -> Period { Period.read_as_24_hour(text) else panic("not a period") }
 
 // Spaces part the periods, so one with days is written as Mon-Fri_06:00-14:00.
 fn hours(text: Str) -> List<Period> { text.words().map(word => period(word.replace("_", " "))) }
