@@ -5,7 +5,9 @@ import cli
 import io
 import system
 import ./comparison
-import ./lot_notes { LotNotes, Note, counts_as, lot_key }
+import ./lot_names { lot_key }
+import ./lot_notes { LotNotes, counts_as }
+import ./notes_file { Note }
 import ./periods { Period }
 import ./report
 import ./trip { Trip }
@@ -26,12 +28,12 @@ type BadInput { message: Text }
 fn read_notes(file: cli.File) -> List<Note> {
   claim if succeeds {
     any io.read_text(path, _) returned text {
-      path == file.path() and result == lot_notes.parse(text)
+      path == file.path() and result == notes_file.parse(text)
     }
   }
 
   text = io.read_text(file.path()) catch e { fail BadInput { message: e.unquoted() } }
-  lot_notes.parse(text) catch e { fail BadInput { message: "{file}: {e}" } }
+  notes_file.parse(text) catch e { fail BadInput { message: "{file}: {e}" } }
 }
 
 // A note in one of the files that have been read says that this lot is full in this period.

@@ -1,7 +1,8 @@
 // Reads a trip from its JSON file.
 import json { Json }
 import ./duty { Duty, Limits, WeeklyLimit }
-import ./lot_notes { LotNotes, counts_as, lot_key }
+import ./lot_names { lot_key }
+import ./lot_notes { LotNotes, counts_as }
 import ./periods { Period }
 import ./time_text { Length, TimeOfDay }
 import ./trip { Dock, Place, Trip }

@@ -1,3 +1,4 @@
+import ./notes_file
 import ./samples { dock, lot, trip_at, weekly_limits }
 
 const sample = """
@@ -13,7 +14,7 @@ const sample = """
 
 test "every field is read, and notes apply to the lots ahead but not to the start" {
   var notes = LotNotes()
-  notes.add(lot_notes.parse("lot,full\nLot,18:00-05:00\n"))
+  notes.add(notes_file.parse("lot,full\nLot,18:00-05:00\n"))
   route = [lot("7:00", "18:00-05:00"), dock("0:20", "06:00-10:00 13:00-15:00", "1:30", 45)]
   expect parse(sample, notes)
     == trip_at("09:00", route, Duty { shift: 180, driving: 120, driving_since_break: 60 })
@@ -21,7 +22,7 @@ test "every field is read, and notes apply to the lots ahead but not to the star
 
 test "a note keeps its days only if the trip has one" {
   var notes = LotNotes()
-  notes.add(lot_notes.parse("lot,full\nLot,Sun-Thu 18:00-05:00\n"))
+  notes.add(notes_file.parse("lot,full\nLot,Sun-Thu 18:00-05:00\n"))
   expect parse(sample, notes).route[1] == lot("7:00", "18:00-05:00")
   expect parse(sample.replace("09:00", "Mon 09:00"), notes).route[1]
     == lot("7:00", "Sun-Thu_18:00-05:00")
@@ -113,7 +114,7 @@ fn dock_hours(written: Str) -> Text {
   "{dock.open[1]}"
 }
 
-fn noted_hours(written: Str) -> Text { "{lot_notes.parse("lot,full\nLot,{written}\n")[0].full}" }
+fn noted_hours(written: Str) -> Text { "{notes_file.parse("lot,full\nLot,{written}\n")[0].full}" }
 
 fn clock(minutes: Int, hour_digits: Int) -> Text {
   "{(minutes / 60).zero_pad(hour_digits)}:{(minutes % 60).zero_pad(2)}"
