@@ -3,16 +3,14 @@ import unicode
 
 pub type LotName = Text
   where not it.is_blank(), "can't be blank",
-    not it.chars.all(char => is_left_out(char)),
+    not it.chars.all(char => is_dropped_as_typed(char)),
     "must be the lot's name, written out in place of any ditto mark or dash"
 
-fn is_invisible(char: Char) -> Bool {
+fn is_spacing_or_invisible(char: Char) -> Bool {
   char.is_space() or unicode.is_default_ignorable(char) or unicode.category(char) is :control
 }
 
-fn is_ignored(char: Char) -> Bool {
-  is_invisible(char) or unicode.category(char).label.starts_with("P")  // any kind of punctuation
-}
+fn is_punctuation(char: Char) -> Bool { unicode.category(char).label.starts_with("P") }
 
 // Unicode calls these letters, symbols or accents, but they stand in for punctuation.
 fn looks_like_punctuation(char: Char) -> Bool {
@@ -24,7 +22,16 @@ fn looks_like_punctuation(char: Char) -> Bool {
   }
 }
 
-fn is_left_out(char: Char) -> Bool { is_ignored(char) or looks_like_punctuation(char) }
+// A name loses these first, as it was typed, since NFKC would hide some (´ becomes an accent).
+fn is_dropped_as_typed(char: Char) -> Bool {
+  is_spacing_or_invisible(char) or is_punctuation(char) or looks_like_punctuation(char)
+}
+
+// It then loses the ones that NFKC brings out (⑴ becomes (1), and ŉ becomes U+02BC and n). Any
+// other look-alike that appears then came from a symbol that counts, such as a superscript minus.
+fn is_dropped_after_nfkc(char: Char) -> Bool {
+  is_spacing_or_invisible(char) or is_punctuation(char) or char == '\u{2bc}'
+}
 
 fn without(text: Str, is_dropped: fn(Char) -> Bool) -> Text {
   var kept = ""
@@ -38,9 +45,7 @@ fn without(text: Str, is_dropped: fn(Char) -> Bool) -> Text {
 // Many people type and paste these names, so case, spacing, punctuation, invisible characters and
 // the style of a character don't count.
 pub fn lot_key(name: Str) -> Text {
-  // Characters are dropped on both sides of NFKC, since it hides some punctuation (´ becomes an
-  // accent) and brings out more (⑴ becomes (1), and ŉ becomes U+02BC and n).
-  typed = without(name, is_left_out)
-  plain = without(unicode.nfkc(typed), char => is_ignored(char) or char == '\u{2bc}')
+  typed = without(name, is_dropped_as_typed)
+  plain = without(unicode.nfkc(typed), is_dropped_after_nfkc)
   unicode.name_key(plain)
 }

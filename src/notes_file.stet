@@ -24,17 +24,21 @@ pub HiddenNote is Shown {
 // What `trim_cells` removes before a cell is decoded.
 const padding = ascii_set(" \t")
 
-// Counting colons first spares most rows from being read twice.
-fn has_more_periods(row: [Text], most: Int) -> Bool {
-  row.count(cell => cell.has(':')) > most
-    and row.count(cell => periods.looks_like_period(cell.trim_chars(padding))) > most
+// Decoding takes no period from the header and one from each other row, so any more would be lost.
+fn has_stray_period(row: [Text], is_header: Bool) -> Bool {
+  periods_taken = if is_header { 0 } else { 1 }
+
+  // Counting colons first spares most rows from being read twice.
+  row.count(cell => cell.has(':')) > periods_taken
+    and row.count(cell => periods.looks_like_period(cell.trim_chars(padding))) > periods_taken
 }
 
 // CSV reads all that's between two stray quotes, such as ditto marks, as one cell. That may take in
-// other notes, so each row has to be one line. Decoding takes one period from each row under the
-// header, so any other would be lost.
+// other notes, so each row has to be one line.
+fn has_line_break(row: [Text]) -> Bool { row.any(cell => cell.has('\n') or cell.has('\r')) }
+
 fn refuse_hidden_notes(text: Str) {
-  var rows = csv.reader(text, ','), most_periods = 0
+  var rows = csv.reader(text, ','), is_header = true
   loop {
     has_row = rows.next() catch e {
       if e.line > rows.line { fail HiddenNote.line_break(rows.line) }
@@ -42,12 +46,9 @@ fn refuse_hidden_notes(text: Str) {
     }
 
     if not has_row { return }
-    if rows.row.any(cell => cell.has('\n') or cell.has('\r')) {
-      fail HiddenNote.line_break(rows.line)
-    }
-
-    if has_more_periods(rows.row, most_periods) { fail HiddenNote.stray_period(rows.line) }
-    most_periods = 1
+    if has_line_break(rows.row) { fail HiddenNote.line_break(rows.line) }
+    if has_stray_period(rows.row, is_header) { fail HiddenNote.stray_period(rows.line) }
+    is_header = false
   }
 }
 
