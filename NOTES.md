@@ -33,7 +33,7 @@ These are the ones that neither SPEC.md nor README.md gives. Those in bold are t
 - **Every week has the same hours, and the clock never changes.**
 - **`4:00-2:00` in another column of the notes stops the run** as any other period there does, though `full` would refuse it as 12-hour times. Ignoring it could lose a note.
 - **A note that matches no lot on the route is ignored without a word,** since pooled notes cover other routes too.
-- A note that can't be read, or an unknown field in the trip, stops the run. A line of nothing but commas, which is how a spreadsheet saves an empty row, counts as blank.
+- An unknown field in the trip stops the run. So does a note that can't be read, or a heading that two columns of notes share, unless it's blank. A line of nothing but commas, which is how a spreadsheet saves an empty row, counts as blank.
 - `used` gives `shift`, `driving` and `driving_since_break` all together, or none of them beside `weekly`. `used.weekly` may be less than `used.shift`, or already past the limit.
 - `"sleep_in": null` is bad input, like any other value but `true` and `false`.
 - One space follows a day or a range of days. A range may run past Sunday, as `Fri-Mon` does. `Mon-Sun` still counts as having days.

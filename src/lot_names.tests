@@ -1,19 +1,22 @@
 import csv
 import random
 import ./lot_notes { LotNotes }
-import ./notes_file { parse }
+import ./notes_file { Note, parse }
+import ./sample_files { csv_text, quoted }
 import ./samples { period }
 
-fn notes_on(lot: Str) -> Text { "lot,full\n\"{lot.replace(`"`, `""`)}\",18:00-05:00\n" }
+fn parse_note_on(lot: Str) -> List<Note> {
+  parse(csv_text([["lot", "full"], [quoted(lot), "18:00-05:00"]]))
+}
 
 fn note_reaches(noted: Str, on_route: Str) -> Bool {
   var notes = LotNotes()
-  notes.add(parse(notes_on(noted)))
+  notes.add(parse_note_on(noted))
   notes.full_hours(on_route) == [period("18:00-05:00")]
 }
 
 fn is_read(lot: Str) -> Bool {
-  _ = parse(notes_on(lot)) catch _ { return false }
+  _ = parse_note_on(lot) catch _ { return false }
   true
 }
 
@@ -130,7 +133,7 @@ test "no mix of spacing, punctuation and invisible characters is a lot's name" (
   var rng = random.new(seed), name = ""
   nothings = gaps + marks.flat_map(ways => ways)
   for _ in 0..rng.below(6) { name.add(nothings[rng.below(nothings.size)]) }
-  expect parse(notes_on(name)) fails csv.RecordError { column: "lot", line: 2, .. }
+  expect parse_note_on(name) fails csv.RecordError { column: "lot", line: 2, .. }
   expect is_read("{name}+{name}")
 }
 

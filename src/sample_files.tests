@@ -1,5 +1,13 @@
 // Short ways to write the command's input files in a test.
 
+// The cells go in just as they're given, and the last row has no ending.
+pub fn csv_text(rows: [List<Text>], ending: Str = "\n") -> Text {
+  rows.map(cells => cells.join(",")).join(ending)
+}
+
+// A cell as a spreadsheet would quote it.
+pub fn quoted(cell: Str) -> Text { "\"{cell.replace(`"`, `""`)}\"" }
+
 pub fn lot_json(name: Str, drive: Str) -> Text {
   "\{\"type\": \"lot\", \"name\": \"{name}\", \"drive\": \"{drive}\"}"
 }
