@@ -13,7 +13,7 @@ import os
 import re
 import subprocess
 from dataclasses import asdict, dataclass, replace
-from functools import cache
+from functools import cached_property
 from itertools import zip_longest
 
 DAY = 24 * 60
@@ -35,28 +35,43 @@ class Limits:
         return self.weekly is not None and minutes >= self.restart_length
 
 
-@cache
-def spans(hours):
-    """Returns when a period starts and how long it lasts, for each day of the week that it's on."""
-    start, end, first, last = (*hours, 0, 6)[:4]
-    weekdays = [first]
-    while weekdays[-1] != last:
-        weekdays.append((weekdays[-1] + 1) % 7)
-    size = end - start if start < end else DAY - start + end
-    return [(weekday * DAY + start, size) for weekday in weekdays]
+@dataclass(frozen=True)
+class Period:
+    start: int
+    end: int
+    days: tuple[int, int] | None = None  # the first and the last on which it starts, or every day
+
+    @cached_property
+    def spans(self):
+        """When it starts and how long it lasts, for each day of the week that it's on."""
+        first, last = self.days or (0, 6)
+        weekdays = [first]
+        while weekdays[-1] != last:
+            weekdays.append((weekdays[-1] + 1) % 7)
+        size = self.end - self.start if self.start < self.end else DAY - self.start + self.end
+        return [(weekday * DAY + self.start, size) for weekday in weekdays]
+
+    def text(self):
+        # An end with one digit is refused where the times may be on a 12-hour clock.
+        width = len("HH:MM") if 0 < self.end < self.start < 13 * 60 else 0
+        hours = f"{length(self.start)}-{length(self.end).zfill(width)}"
+        if self.days is None:
+            return hours
+        first, last = (WEEKDAYS[at] for at in self.days)
+        return f"{first} {hours}" if first == last else f"{first}-{last} {hours}"
 
 
 @dataclass
 class Place:
     name: str
     drive: int
-    hours: list  # when a lot is full or a dock is open, as (from, until) or (from, until, day, day)
+    hours: list[Period]  # when a lot is full or a dock is open
     is_dock: bool = False
     work: int = 0
     max_wait: int | None = None
 
     def spans(self):
-        return [span for hours in self.hours for span in spans(hours)]
+        return [span for period in self.hours for span in period.spans]
 
     def is_listed(self, now):
         return any((now - start) % WEEK < size for start, size in self.spans())
@@ -67,7 +82,7 @@ class Place:
         return next((wait for wait in waits if self.is_listed(now + wait) == is_listed), None)
 
     def without_days(self):
-        return replace(self, hours=[hours[:2] for hours in self.hours])
+        return replace(self, hours=[replace(period, days=None) for period in self.hours])
 
 
 @dataclass
@@ -128,19 +143,12 @@ def length(minutes):
     return f"{minutes // 60}:{minutes % 60:02}"
 
 
-def period(hours):
-    days = "-".join(WEEKDAYS[at] for at in dict.fromkeys(hours[2:]))
-    start, end = hours[:2]
-    # An end with one digit is refused where the times may be on a 12-hour clock.
-    width = len("HH:MM") if 0 < end < start < 13 * 60 else 0
-    return f"{days} {length(start)}-{length(end).zfill(width)}".strip()
-
-
 def trip_json(trip):
     def entry(place):
         fields = {"type": "lot", "name": place.name, "drive": length(place.drive)}
         if place.is_dock:
-            fields.update(type="dock", open=list(map(period, place.hours)), work=length(place.work))
+            hours = [period.text() for period in place.hours]
+            fields.update(type="dock", open=hours, work=length(place.work))
         if place.max_wait is not None:
             fields.update(max_wait=length(place.max_wait))
         return fields
@@ -171,10 +179,10 @@ def run(trip, rng):
     """Scatters the notes on lots among three files, with their names typed in different ways."""
     notes = {name: "lot,full\n" for name in ("ann.csv", "bo.csv", "cy.csv")}
     for lot in (place for place in trip.route if not place.is_dock):
-        for hours in lot.hours:
+        for period in lot.hours:
             name = rng.choice([lot.name, lot.name.upper()])
             name = name.replace(" ", rng.choice([" ", "  ", " #", "-"]))
-            notes[rng.choice(list(notes))] += f"{name},{period(hours)}\n"
+            notes[rng.choice(list(notes))] += f"{name},{period.text()}\n"
 
     files = {"trip.json": trip_json(trip), **notes}
     for name, text in files.items():

@@ -8,19 +8,19 @@ plans. The other 400 are of the same kinds, with days, a weekly limit or both.
 import random
 from dataclasses import replace
 
-from audit import DAY, Driver, Limits, Place, Trip, audit
+from audit import DAY, Driver, Limits, Period, Place, Trip, audit
 
 
 def random_hours(rng, count):
     starts = [rng.randrange(DAY) for _ in range(count)]
-    return [(start, (start + rng.randint(1, 12 * 60)) % DAY) for start in starts]
+    return [Period(start, (start + rng.randint(1, 12 * 60)) % DAY) for start in starts]
 
 
 def random_place(rng, position, is_dock, hour):
     drive = 0 if rng.random() < 0.1 else rng.randint(1, 5 * hour)
     if not is_dock:
         return Place(f"Lot {position}", drive, random_hours(rng, rng.randint(0, 3)))
-    hours = [(0, DAY)] if rng.random() < 0.2 else random_hours(rng, rng.randint(1, 3))
+    hours = [Period(0, DAY)] if rng.random() < 0.2 else random_hours(rng, rng.randint(1, 3))
     work = 0 if rng.random() < 0.1 else rng.randint(1, 3 * hour)
     max_wait = rng.choice([None, None, rng.randint(0, 2 * hour)])
     return Place(f"Dock {position}", drive, hours, is_dock, work, max_wait)
@@ -49,7 +49,7 @@ def random_round(rng, hour):
     """No lot fills and no dock limits a wait. Docks may share a name."""
     route = [Place("Yard", 0, [])]
     for at in range(rng.randint(2, 6)):
-        hours = random_hours(rng, 2) if rng.random() < 0.3 else [(0, DAY)]
+        hours = random_hours(rng, 2) if rng.random() < 0.3 else [Period(0, DAY)]
         name, work = rng.choice(["Mill", "Store", f"Dock {at}"]), rng.randint(0, hour)
         route.append(Place(f"Lot {at}", rng.randint(0, 3 * hour), []))
         route.append(Place(name, rng.randint(0, 2 * hour), hours, True, work))
@@ -61,9 +61,10 @@ def random_round(rng, hour):
     return trip
 
 
-def random_days(rng, hours):
+def random_days(rng, period):
     first = rng.randrange(7)
-    return hours + rng.choice([(), (first, first), (first, rng.randrange(7)), (0, 4)])
+    days = rng.choice([None, (first, first), (first, rng.randrange(7)), (0, 4)])
+    return replace(period, days=days)
 
 
 def by_the_week(rng, hour):
@@ -73,7 +74,7 @@ def by_the_week(rng, hour):
     driver, limits = trip.driver, trip.limits
     for place in trip.route:
         if has_weekday or not place.is_dock:
-            place.hours = [random_days(rng, hours) for hours in place.hours]
+            place.hours = [random_days(rng, period) for period in place.hours]
     if has_weekday:
         later = rng.randrange(7) * DAY
         driver.now += later

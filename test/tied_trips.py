@@ -2,7 +2,7 @@
 """Audits what the built program prints for 200 random trips on which plans often tie."""
 from dataclasses import replace
 
-from audit import Place
+from audit import Period, Place
 from random_trips import audit_all, random_trip
 
 
@@ -14,10 +14,10 @@ def slack_round(rng, hour):
         route.append(Place(f"Lot {at}", rng.randint(4 * hour, 7 * hour), []))
         for name in (f"Mill {at}", f"Depot {at}"):
             opens = rng.randrange(18 * hour)
-            hours = [(opens, opens + 6 * hour)]
+            hours = [Period(opens, opens + 6 * hour)]
             route.append(Place(name, rng.randint(0, 2 * hour), hours, True, hour))
         route.append(Place(f"Curb {at}", 0, []))
-    route.append(Place("Store", rng.randint(1, 6 * hour), [(0, 24 * hour)], True, hour))
+    route.append(Place("Store", rng.randint(1, 6 * hour), [Period(0, 24 * hour)], True, hour))
     limits = replace(trip.limits, shift=14 * hour, driving_between_breaks=8 * hour)
     return replace(trip, route=route, limits=limits, sleep_in=rng.random() < 0.25)
 
