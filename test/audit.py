@@ -235,15 +235,29 @@ def place_margin(place, now):
     return "dock is always open" if closes is None else f"dock closes in {length(closes)}"
 
 
+@dataclass
+class Plan:
+    rows: list  # what's to be printed, as a list of cells for each line
+    is_valid: bool
+    arrival: int
+    stop_count: int
+    work_starts: list  # the name of each dock and when its work starts, in route order
+
+    def rank(self):
+        return self.arrival, self.stop_count
+
+
 def follow(trip, stops):
-    """Returns the rows to be printed for these stops, the arrival, and whether they're valid."""
-    driver, log, margins, faults = trip.driver, [], [], []
+    """Returns the plan that parks at each named place for so many minutes."""
+    driver, log, margins, faults, work_starts = trip.driver, [], [], [], []
     moment = trip.moment
     totals = dict.fromkeys(["driving", "working", "waiting", "resting"], 0)
     for place in trip.route:
         name, stay, now = place.name, stops.get(place.name, 0), driver.now
         arrived, wait, driver = serve(driver, place)
         driver = driver.after_stop(stay, trip.limits)
+        if place.is_dock:
+            work_starts.append((name, arrived.now + wait))
 
         left, limit = arrived.tightest(trip.limits)
         if place.drive > 0 and left < 0:
@@ -284,32 +298,17 @@ def follow(trip, stops):
         *margins,
         [f"In all: {parts} = {length(driver.now - trip.driver.now)}"],
     ]
-    return rows, arrived.now, not faults
+    stop_count = sum(stay > 0 for stay in stops.values())
+    return Plan(rows, not faults, arrived.now, stop_count, work_starts)
 
 
-def work_starts(trip, stops):
-    """Returns the name of each dock, and when its work starts, in route order."""
-    driver, starts = trip.driver, []
-    for place in trip.route:
-        arrived, wait, driver = serve(driver, place)
-        driver = driver.after_stop(stops.get(place.name, 0), trip.limits)
-        if place.is_dock:
-            starts.append((place.name, arrived.now + wait))
-    return starts
-
-
-def delay_rows(trip, old, new):
-    """Returns a row for each dock whose work starts later with the new stops than with the old."""
+def delay_rows(old, new):
+    """Returns a row for each dock whose work starts later in the new plan than in the old."""
     return [
         [f"The new plan starts work at {name} {length(ours - theirs)} later than the old one."]
-        for (name, theirs), (_, ours) in zip(work_starts(trip, old), work_starts(trip, new))
+        for (name, theirs), (_, ours) in zip(old.work_starts, new.work_starts)
         if ours > theirs
     ]
-
-
-def rank(trip, stops):
-    """Returns the arrival, and the number of stops."""
-    return follow(trip, stops)[1], sum(stay > 0 for stay in stops.values())
 
 
 def new_stops_in(printed):
@@ -319,7 +318,8 @@ def new_stops_in(printed):
 
 
 def slept_in(trip, stops, deadline):
-    """Returns the stops with as much of the last wait slept through as the rules allow."""
+    """Returns the plan with as much of the last wait slept through as the rules allow."""
+    plan = follow(trip, stops)
     bed = trip.route[0].name if trip.driver.shift_began is None else None
     for place in trip.route[:-1]:
         if place.is_dock:
@@ -327,15 +327,15 @@ def slept_in(trip, stops, deadline):
         elif stops.get(place.name, 0) >= trip.limits.rest_length:
             bed = place.name
     if bed is None:
-        return stops
+        return plan
 
-    starts, arrival = work_starts(trip, stops), follow(trip, stops)[1]
-    for extra in range(min(starts[-1][1], deadline) - arrival, 0, -1):
-        longer = {**stops, bed: stops.get(bed, 0) + extra}
-        if follow(trip, longer)[2]:
-            assert work_starts(trip, longer) == starts, "sleeping in moves a dock's work"
-            return longer
-    return stops
+    _, last_work_start = plan.work_starts[-1]
+    for extra in range(min(last_work_start, deadline) - plan.arrival, 0, -1):
+        later = follow(trip, {**stops, bed: stops.get(bed, 0) + extra})
+        if later.is_valid:
+            assert later.work_starts == plan.work_starts, "sleeping in moves a dock's work"
+            return later
+    return plan
 
 
 def audit(trip, rng):
@@ -348,7 +348,8 @@ def audit(trip, rng):
         trip = trip.without_days()
 
     stops, stranded_at = old_stops(trip)
-    old_rows, old_arrival, is_old_valid = follow(trip, stops)
+    old = follow(trip, stops)
+    old_rows, is_old_valid = old.rows, old.is_valid
     if stranded_at:
         old_rows, is_old_valid = [[f"None: it's stranded at {stranded_at}."]], False
 
@@ -359,21 +360,22 @@ def audit(trip, rng):
         new_rows, verdict = [[refusal[0]]], "There's no valid itinerary for this trip."
     else:
         new_stops = new_stops_in(earliest)
-        if is_old_valid and delay_rows(trip, stops, new_stops):
-            assert rank(trip, new_stops) < rank(trip, stops), "a dock is put off for no gain"
+        new = follow(trip, new_stops)
+        if is_old_valid and delay_rows(old, new):
+            assert new.rank() < old.rank(), "a dock is put off for no gain"
         if trip.sleep_in:
-            new_stops = slept_in(trip, new_stops, old_arrival if is_old_valid else math.inf)
-        new_rows, arrival, is_valid = follow(trip, new_stops)
-        assert is_valid, new_rows[0]
+            new = slept_in(trip, new_stops, old.arrival if is_old_valid else math.inf)
+        new_rows = new.rows
+        assert new.is_valid, new_rows[0]
         if is_old_valid:
-            delays = delay_rows(trip, stops, new_stops)
+            delays = delay_rows(old, new)
 
         if not is_old_valid:
             verdict = "Only the new plan is valid."
-        elif arrival == old_arrival:
+        elif new.arrival == old.arrival:
             verdict = "Both plans are valid, and arrive at the same time."
         else:
-            saved = old_arrival - arrival
+            saved = old.arrival - new.arrival
             assert saved > 0, "the old plan arrives first"
             verdict = f"Both plans are valid. The new one arrives {length(saved)} earlier."
 
