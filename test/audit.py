@@ -10,6 +10,7 @@ stay is worked out here too.
 import json
 import math
 import os
+import random
 import re
 import subprocess
 from dataclasses import asdict, dataclass, replace
@@ -388,3 +389,18 @@ def audit(trip, rng):
         assert row == expected_row, f"printed {row}, and not {expected_row}"
     assert result.returncode == (1 if refusal else 0)
     return printed
+
+
+def audit_all(kinds, phrases):
+    """Audits a trip of each kind, and fails unless several of them print each phrase."""
+    printed = ""
+    for seed, (make_trip, hour) in enumerate(kinds):
+        rng = random.Random(seed)
+        try:
+            printed += audit(make_trip(rng, hour), rng)
+        except Exception as error:
+            error.add_note(f"The seed was {seed}.")
+            raise
+
+    for phrase in phrases:
+        assert printed.count(phrase) >= 3, f"too few trips print {phrase!r}"

@@ -7,24 +7,17 @@ machine. It's on the processor's time, which other work on the machine doesn't a
 import os
 import random
 
-from audit import WEEK, Driver, Limits, Period, Place, Trip, audit
+from audit import WEEK, Driver, Limits, Trip, audit
+from trip_makers import long_route
 
 MOST_SECONDS = 5
-WEEKDAYS, NIGHTS_BEFORE = (0, 4), (6, 3)
 
 for longest_drive in (20, 90, 180):
     for dock_spacing in (5, 100):
         rng = random.Random(1)
-        route = [Place("Yard", 0, [])]
-        for position in range(1, 101):
-            name, drive = f"Place {position}", rng.randint(1, longest_drive)
-            if position % dock_spacing == 0:
-                hours, max_wait = [Period(6 * 60, 14 * 60, WEEKDAYS)], rng.choice([None, 60])
-                route.append(Place(name, drive, hours, is_dock=True, work=60, max_wait=max_wait))
-            else:
-                full = rng.randint(16 * 60, 21 * 60), rng.randint(4 * 60, 8 * 60)
-                route.append(Place(name, drive, [Period(*full, NIGHTS_BEFORE)]))
-
+        route = long_route(
+            rng, 100, longest_drive, dock_spacing, lambda: rng.choice([None, 60]), has_days=True
+        )
         limits = Limits(11 * 60, 14 * 60, 8 * 60, 30, 10 * 60, 70 * 60, restart_length=34 * 60)
         driver = Driver(rng.randrange(WEEK), since_restart=60 * 60)
         before = os.times().children_user

@@ -2,8 +2,8 @@
 """Audits what the built program prints for 300 random trips on which the driver sleeps in."""
 from dataclasses import replace
 
-from audit import Place
-from random_trips import audit_all, by_the_week, random_hours, random_round, random_trip
+from audit import Place, audit_all
+from trip_makers import by_the_week, random_hours, random_round, random_trip
 
 
 def sleeping_in(rng, hour):

@@ -2,8 +2,8 @@
 """Audits what the built program prints for 200 random trips on which plans often tie."""
 from dataclasses import replace
 
-from audit import Period, Place
-from random_trips import audit_all, random_trip
+from audit import Period, Place, audit_all
+from trip_makers import random_trip
 
 
 def slack_round(rng, hour):
