@@ -27,14 +27,29 @@ FAULTS = [
     ("sum(range(10**11))", LATE),  # This keeps Python's other threads from running too.
 ]
 
+
+def copy_program():
+    """Copies the built program here, and returns it with the path of its own old planner.
+
+    Stet has no way to swap Python code in a built program, so this relies on how a build is laid
+    out. Only the first point is documented, so check the others if a new Stet breaks this script.
+    - The program runs the Python that's in the folder NAME.foreign beside it.
+    - That has python/last_lot.py, which requirements.txt lists, as MODULE/project/last_lot.py.
+    - Nothing checks that file against the build, and it's read once its compiled copy is gone.
+    """
+    built = Path(os.environ["PROGRAM"])
+    program = Path(shutil.copy(built, ".")).resolve()
+    foreign = Path(shutil.copytree(f"{built}.foreign", f"{program}.foreign", symlinks=True))
+    planners = list(foreign.glob("*/project/last_lot.py"))
+    assert len(planners) == 1, "the build's layout has changed, as copy_program explains"
+    shutil.rmtree(planners[0].parent / "__pycache__")
+    return program, planners[0]
+
+
 examples = Path(__file__).resolve().parent.parent / "examples"
 new_plan = (examples / "plans.txt").read_text().split("NEW PLAN\n")[1]
 
-built = Path(os.environ["PROGRAM"])
-program = Path(shutil.copy(built, ".")).resolve()
-foreign = Path(shutil.copytree(f"{built}.foreign", f"{program}.foreign", symlinks=True))
-[planner] = foreign.glob("*/project/last_lot.py")
-shutil.rmtree(planner.parent / "__pycache__")
+program, planner = copy_program()
 source = planner.read_text()
 
 wrong = []
