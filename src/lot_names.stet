@@ -22,14 +22,15 @@ fn looks_like_punctuation(char: Char) -> Bool {
   }
 }
 
-// A name loses these first, as it was typed, since NFKC would hide some (´ becomes an accent).
-fn is_dropped_as_typed(char: Char) -> Bool {
+// A name loses these first, as it was typed, since NFKC would hide some (´ becomes an accent). This
+// and the next are inline, or a million notes take about 5% longer to read.
+inline fn is_dropped_as_typed(char: Char) -> Bool {
   is_spacing_or_invisible(char) or is_punctuation(char) or looks_like_punctuation(char)
 }
 
 // It then loses the ones that NFKC brings out (⑴ becomes (1), and ŉ becomes U+02BC and n). Any
 // other look-alike that appears then came from a symbol that counts, such as a superscript minus.
-fn is_dropped_after_nfkc(char: Char) -> Bool {
+inline fn is_dropped_after_nfkc(char: Char) -> Bool {
   is_spacing_or_invisible(char) or is_punctuation(char) or char == '\u{2bc}'
 }
 
