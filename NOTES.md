@@ -41,7 +41,6 @@ These are the ones that neither SPEC.md nor README.md gives. Those in bold are t
 - Invisible characters and the style of a letter or a digit don't count either, so "⑴" is "1". Accents do. Case follows Unicode's default rules, so the Turkish İ and ı aren't i.
 
 ### The output
-- `day 1` is the day of `departs`, whichever weekday that is.
 - Names are printed as the trip gives them, with any control character replaced.
 - Exactly at a limit, the margin is "0:00 to" it, even at a place that's 0:00 from the one before. Past it there, either plan says "none left under" it.
 - When limits tie for a margin or a fault, the first of these is named: driving, shift, between breaks, weekly.
@@ -49,6 +48,4 @@ These are the ones that neither SPEC.md nor README.md gives. Those in bold are t
 
 ### The old planner
 - **The old planner is python/last_lot.py,** which was written from the spec's description, since the truckers' code wasn't supplied. To use the real one, change the glue in src/old_planner.py.
-- **An old itinerary that breaks a rule is still printed,** for comparison, marked NOT VALID with its first fault. It's judged as the new plan is, and never offered as the plan.
-- **The old planner gets 10 seconds.**
-- If the old planner is stranded, raises an error, crashes, runs out of time or gives stops that aren't whole minutes along the route, the output says so and the new plan is still printed.
+- **The old planner gets 10 seconds,** and its stops are judged by the same rules as the new plan's.
